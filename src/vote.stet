@@ -1,0 +1,117 @@
+// Compares one cycle's records field by field, and gives the verdict.
+import ./align { Row }
+import ./computer { Computer }
+import ./record { Record }
+import ./tolerance { Tolerance }
+
+// How fields are compared. A field that's named in neither has to be the same, letter for letter.
+pub data Standard { tolerances: Map<Text, Tolerance> = Map(), ignored: Set<Text> = Set() }
+
+pub type Verdict =
+  | agreed                 // At least two computers have the cycle, and all of those agree.
+  | odd_one_out(Computer)  // The other two agree, and it differs from both.
+  | disputed               // Some differ, but there's no odd one out.
+  | unchecked              // There aren't two records to compare.
+
+pub fn Verdict.is_disagreement(self) -> Bool { self is :odd_one_out(_) | :disputed }
+
+pub fn judge(row: Row, standard: Standard) -> Verdict {
+  // A computer is blamed exactly when the other two agree and it differs from both.
+  claim every suspect: Computer {
+    (result == :odd_one_out(suspect)) == (every x: Computer, y: Computer {
+      if Int(x) < Int(y) {
+        row.record(x) is some(first)
+          and row.record(y) is some(second)
+          and are_alike(first, second, standard) == (suspect != x and suspect != y)
+      }
+    })
+  }
+
+  // A difference is never passed over, and a missing record is never taken for one.
+  claim (result is :odd_one_out(_) | :disputed) == (any x: Computer, y: Computer {
+    Int(x) < Int(y)
+      and row.record(x) is some(first)
+      and row.record(y) is some(second)
+      and not are_alike(first, second, standard)
+  })
+
+  // Nobody is blamed for a cycle that any log lacks, or for outputs that another computer shares.
+  claim if result is :odd_one_out(blamed) {
+    every other: Computer {
+      row.record(blamed) is some(own)
+        and row.record(other) is some(theirs)
+        and (other == blamed or own.fields != theirs.fields)
+    }
+  }
+
+  claim (result is :unchecked) == (row.absent().size >= 2)
+
+  tally(
+    compare(row, :a, :b, standard),
+    compare(row, :a, :c, standard),
+    compare(row, :b, :c, standard),
+  )
+}
+
+spec fn are_alike(first: Record, second: Record, standard: Standard) -> Bool {
+  every name: Text {
+    standard.ignored.has(name) or match (first.fields.get(name), second.fields.get(name)) {
+      (none, none) => true
+      (some(x), some(y)) =>
+        x == y or (standard.tolerances.get(name) is some(tolerance) and tolerance.covers(x, y))
+      else => false
+    }
+  }
+}
+
+type Pair = same | differ | incomplete
+
+// With a tolerance, A can agree with B and B with C while A and C differ. Nobody is odd then.
+table tally(a_b: Pair, a_c: Pair, b_c: Pair) -> Verdict {
+  :differ     | :differ     | :same       => :odd_one_out(:a)
+  :differ     | :same       | :differ     => :odd_one_out(:b)
+  :same       | :differ     | :differ     => :odd_one_out(:c)
+  :differ     | _           | _           => :disputed
+  _           | :differ     | _           => :disputed
+  _           | _           | :differ     => :disputed
+  :incomplete | :incomplete | :incomplete => :unchecked
+  _           | _           | _           => :agreed
+}
+
+fn compare(row: Row, x: Computer, y: Computer, standard: Standard) -> Pair {
+  first = row.record(x) else return :incomplete
+  second = row.record(y) else return :incomplete
+  if standard.finds_alike(first, second) { :same } else { :differ }
+}
+
+fn Standard.finds_alike(self, first: Record, second: Record) -> Bool {
+  claim result == are_alike(first, second, self)
+
+  first.fields.all((name, _) => @accepts(name, first, second))
+    and second.fields.all((name, _) => first.fields.has(name) or @ignored.has(name))
+}
+
+// Returns true if two records agree on this field.
+fn Standard.accepts(self, name: Str, first: Record, second: Record) -> Bool {
+  x = first.fields.get(name)
+  y = second.fields.get(name)
+  if x == y or @ignored.has(name) { return true }
+  tolerance = @tolerances.get(name) else return false
+  tolerance.covers(x else return false, y else return false)
+}
+
+// The names of the fields on which any two of the row's records differ, in alphabetical order.
+pub fn differing_fields(row: Row, standard: Standard) -> List<Text> {
+  var names = Set<Text>()
+  for x in Computer.all {
+    first = row.record(x) else continue
+    for y in Computer.all {
+      second = row.record(y) else continue
+      for name, _ in first.fields {
+        if not standard.accepts(name, first, second) { names.add(name) }
+      }
+    }
+  }
+
+  names.keys().sorted()
+}
