@@ -1,0 +1,120 @@
+// Takes the three logs' lines as they come, and gives each cycle its verdict. It uses no files and
+// no clock, so the same lines always give the same events.
+import ./align { Aligner, Row }
+import ./computer { Computer }
+import ./events { Event, Notice }
+import ./record { Cycle, Record }
+import ./vote { Standard }
+
+// How far one log is read ahead of the others. The rest of it waits on the disk.
+pub const default_read_ahead = 8 << 20
+
+// What each waiting record or notice counts for, on top of its line's bytes.
+const item_weight = 64
+
+pub type Bench { standard: Standard, read_ahead: Size, aligner: Aligner, lanes: [Lane; 3] }
+
+// What's known about one computer.
+type Lane {
+  notices: Deque<WaitingNotice> = Deque(),
+  waiting_bytes: Int = 0,
+  last_judged: Cycle? = none,  // the latest cycle whose row had this computer's record
+  is_absent: Bool = false,
+  has_ended: Bool = false,
+}
+
+// A notice waits for the records that came before it in its log, so that it's reported in order.
+type WaitingNotice { after: Cycle?, notice: Notice }
+
+pub fn Bench.new(take standard: Standard, read_ahead: Size = default_read_ahead) -> Bench {
+  Bench { standard, read_ahead, aligner: Aligner.new(), lanes: [Lane {}, Lane {}, Lane {}] }
+}
+
+fn Bench.lane(self, computer: Computer) -> edit Lane { @lanes[Int(computer)] }
+
+pub fn Bench.wants_lines(self, computer: Computer) -> Bool {
+  not @lane(computer).has_ended and not @is_full(computer)
+}
+
+fn Bench.is_full(self, computer: Computer) -> Bool { @lane(computer).waiting_bytes > @read_ahead }
+
+pub fn Bench.add_line(edit self, computer: Computer, line: [u8]) {
+  parsed = record.parse(line) catch damage { return @notice(computer, :unreadable(damage)) }
+  if take parsed is some(entry) { @add_record(computer, entry) }
+}
+
+fn Bench.add_record(edit self, computer: Computer, take entry: Record) {
+  (cycle, bytes) = (entry.cycle, weight(entry))
+  if @aligner.add(computer, entry) {
+    @lane(computer).waiting_bytes += bytes
+  } else {
+    @notice(computer, :late(cycle))
+  }
+}
+
+fn weight(entry: Record) -> Int { item_weight + entry.line.size }
+
+pub fn Bench.notice(edit self, computer: Computer, take notice: Notice) {
+  after = @aligner.queue(computer).last()?.cycle
+  @lane(computer).notices.push_back(WaitingNotice { after, notice })
+  @lane(computer).waiting_bytes += item_weight
+}
+
+// Says that no more of this log will be read, so that no cycle waits for it.
+pub fn Bench.end_log(edit self, computer: Computer) { @lane(computer).has_ended = true }
+
+pub fn Bench.have_all_logs_ended(self) -> Bool { @lanes.all(lane => lane.has_ended) }
+
+// Judges every cycle that's ready.
+pub fn Bench.advance(edit self) -> List<Event> {
+  var found = List<Event>()
+  loop {
+    @release_notices(edit found)
+    row = @aligner.next_row(@excused()) else return found
+    for computer in Computer.all {
+      if @follow(computer, row) is some(notice) { found.push(:noticed(computer, notice)) }
+    }
+
+    verdict = vote.judge(row, @standard)
+    found.push(:judged(row, verdict))
+  }
+}
+
+// The logs that the next cycle doesn't have to wait for.
+fn Bench.excused(self) -> List<Computer> {
+  Computer.all.filter(computer => @lane(computer).has_ended)
+}
+
+fn Bench.release_notices(edit self, edit found: List<Event>) {
+  last = @aligner.last
+  for computer in Computer.all {
+    edit lane = @lane(computer)
+    while lane.notices.first() is some(first) and first.is_due(last) {
+      found.push(:noticed(computer, first.notice))
+      lane.notices.pop_front()
+      lane.waiting_bytes -= item_weight
+    }
+  }
+}
+
+fn WaitingNotice.is_due(self, last: Cycle?) -> Bool {
+  after = @after else return true
+  last is some(cycle) and after <= cycle
+}
+
+// Notes whether the computer is in this row, and returns a notice if that's a change.
+fn Bench.follow(edit self, computer: Computer, row: Row) -> Notice? {
+  has_more = not @aligner.queue(computer).is_empty()
+  edit lane = @lane(computer)
+  was_absent = replace(edit lane.is_absent, row.record(computer) is none)
+  if row.record(computer) is some(entry) {
+    lane.waiting_bytes -= weight(entry)
+    before = replace(edit lane.last_judged, row.cycle)
+    if not was_absent { return none }
+    return :rejoined(row.cycle, row.cycle - (before else return :joined(row.cycle)) - 1)
+  }
+
+  if was_absent { return none }
+  if lane.has_ended and not has_more { return :log_ended(row.cycle) }
+  if lane.last_judged is none { :absent_at_start(row.cycle) } else { :dropped_out(row.cycle) }
+}

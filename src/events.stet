@@ -1,0 +1,28 @@
+// What the bench finds out, in the order that it's reported.
+import ./align { Row }
+import ./computer { Computer }
+import ./record { Cycle, Damage }
+import ./vote { Verdict }
+
+pub type Event = judged(Row, Verdict) | noticed(Computer, Notice)
+
+// Something that happened to one computer or its log. None of these is an accusation.
+pub type Notice =
+  | absent_at_start(Cycle)
+  | joined(Cycle)
+  | dropped_out(Cycle)
+  | rejoined(Cycle, missed: Int)
+  | log_ended(before: Cycle)
+  | unreadable(Damage)
+  | late(Cycle)
+
+// A sentence about the computer with this label.
+pub table Notice.sentence(self, label: Str) -> Text {
+  :absent_at_start(cycle)  | _ => "{label} has no record of the first cycle, {cycle}"
+  :joined(cycle)           | _ => "{label} joined at cycle {cycle}"
+  :dropped_out(cycle)      | _ => "{label} dropped out at cycle {cycle}"
+  :rejoined(cycle, missed) | _ => "{label} rejoined at cycle {cycle}, having missed {missed}"
+  :log_ended(cycle)        | _ => "{label}'s log ends before cycle {cycle}"
+  :unreadable(damage)      | _ => "{label} has a line that's left out, since {damage.reason}"
+  :late(cycle)             | _ => "{label}'s record of cycle {cycle} came after the verdict"
+}
