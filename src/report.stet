@@ -1,0 +1,156 @@
+// Words the bench's events, and adds them up.
+import ./align { Row }
+import ./computer { Computer }
+import ./events { Event, Notice }
+import ./record { Cycle }
+import ./vote { Standard, Verdict }
+
+// Text that's ready to be written.
+pub data Pages {
+  messages: Text = "",  // for whoever is watching
+  verdicts: Text = "",  // a line for each cycle
+}
+
+pub table Outcome | exit_code: u8 {
+  all_agreed      | 0
+  disagreement    | 1
+  incomplete      | 3  // Nothing disagreed, but some cycles lacked a record, or there were none.
+}
+
+pub type Report {
+  standard: Standard,
+  first: Cycle? = none,
+  last: Cycle? = none,
+  agreed: Int = 0,
+  disputed: Int = 0,
+  totals: [Totals; 3] = [Totals {}; 3],
+}
+
+// One computer's counts.
+type Totals { judged: Int = 0, blamed: Int = 0, unreadable: Int = 0, late: Int = 0 }
+
+pub fn Report.new(take standard: Standard) -> Report { Report { standard } }
+
+pub fn Report.add(edit self, events: [Event]) -> Pages {
+  var pages = Pages {}
+  for event in events {
+    match event {
+      :judged(row, verdict) => @add_verdict(row, verdict, edit pages)
+      :noticed(computer, notice) => @add_notice(computer, notice, edit pages)
+    }
+  }
+
+  pages
+}
+
+fn Report.add_verdict(edit self, row: Row, verdict: Verdict, edit pages: Pages) {
+  if @last is some(last) and row.cycle - last > 1 {
+    gap = span(last + 1, row.cycle - 1)
+    pages.verdicts.add("{gap} unchecked absent=A,B,C\n")
+    pages.messages.add("no computer has a record of {gap}\n")
+  }
+
+  (@first, @last) = (@first else row.cycle, row.cycle)
+  for computer in Computer.all {
+    if row.record(computer) is not none { @totals[Int(computer)].judged += 1 }
+  }
+
+  match verdict {
+    :agreed => @agreed += 1
+    :odd_one_out(odd) => @totals[Int(odd)].blamed += 1
+    :disputed => @disputed += 1
+    :unchecked => {}
+  }
+
+  pages.verdicts.add("{verdict_line(row, verdict, @standard)}\n")
+}
+
+fn span(first: Int, last: Int) -> Text {
+  if first == last { "{first}" } else { "{first}-{last}" }
+}
+
+fn verdict_line(row: Row, verdict: Verdict, standard: Standard) -> Text {
+  var line: Text = match verdict {
+    :agreed => "{row.cycle} agreed"
+    :odd_one_out(odd) => "{row.cycle} odd={odd.label}"
+    :disputed => "{row.cycle} disputed"
+    :unchecked => "{row.cycle} unchecked"
+  }
+
+  if verdict.is_disagreement() {
+    line.add(" fields={vote.differing_fields(row, standard).join(",")}")
+  }
+
+  absent = row.absent()
+  if not absent.is_empty() {
+    line.add(" absent={absent.map(each => each.label).join(",")}")
+  }
+
+  line
+}
+
+// A notice that can come with every line is only shown the 1st time, the 10th, the 100th and so on.
+fn Report.add_notice(edit self, computer: Computer, notice: Notice, edit pages: Pages) {
+  count = @totals[Int(computer)].count(notice) else 1
+  if not is_power_of_ten(count) { return }
+  so_far: Text = if count > 1 { " ({count} so far)" } else { "" }
+  pages.messages.add("{notice.sentence(computer.label)}{so_far}\n")
+}
+
+// Adds a notice to its total. If it's of a kind that can come with every line, returns that total.
+fn Totals.count(edit self, notice: Notice) -> Int? {
+  match notice {
+    :unreadable(_) => increment(edit @unreadable)
+    :late(_) => increment(edit @late)
+    else => none
+  }
+}
+
+fn increment(edit count: Int) -> Int {
+  count += 1
+  count
+}
+
+fn is_power_of_ten(number: Int) -> Bool {
+  var rest = number
+  while rest >= 10 and rest % 10 == 0 { rest /= 10 }
+  rest == 1
+}
+
+// Every cycle from the first to the last counts, even if no computer has a record of it.
+fn Report.cycle_count(self) -> i128 {
+  if @first is some(first) and @last is some(last) { i128(last) - first + 1 } else { 0 }
+}
+
+fn Report.blamed(self) -> Int { @totals.sum(totals => totals.blamed) }
+
+pub fn Report.outcome(self) -> Outcome {
+  if @blamed() + @disputed > 0 { return :disagreement }
+  is_complete = @agreed > 0 and @totals.all(totals => totals.judged == @cycle_count())
+  if is_complete { :all_agreed } else { :incomplete }
+}
+
+// Returns the last of the text, which ends with a summary.
+pub fn Report.finish(edit self) -> Pages {
+  var pages = Pages {}
+  cycles = @cycle_count()
+  unchecked = cycles - @agreed - @blamed() - @disputed
+  pages.messages.add("cycles: {cycles} (agreed {@agreed}, odd one out {@blamed()}, ")
+  pages.messages.add("disputed {@disputed}, unchecked {unchecked})\n")
+  for computer in Computer.all {
+    pages.messages.add("{computer.label}: {@totals[Int(computer)].summary(cycles)}\n")
+  }
+
+  pages
+}
+
+fn Totals.summary(self, cycles: i128) -> Text {
+  counts: List<(Str, i128)> = [
+    ("odd one out", @blamed),
+    ("absent", cycles - @judged),
+    ("late records", @late),
+    ("unreadable lines", @unreadable),
+  ]
+  parts = counts.filter(((_, count)) => count > 0).map(((name, count)) => "{name} {count}")
+  if parts.is_empty() { "nothing to report" } else { parts.join(", ") }
+}

@@ -1,0 +1,51 @@
+import ./helpers { bench_standard, row_of }
+
+fn judged(cycle: Int, outputs: [Str]) -> Event {
+  row = row_of(cycle, outputs)
+  :judged(row, vote.judge(row, bench_standard()))
+}
+
+test "each cycle has a line, and cycles that nobody logged share one" {
+  var report = Report.new(bench_standard())
+  pages = report.add([
+    judged(1, ["x=1", "x=1", "x=1"]),
+    judged(2, ["x=1 y=1", "x=2 y=2", "x=1 y=1"]),
+    judged(4, ["x=1", "x=2", "-"]),
+    judged(8, ["-", "x=2", "-"]),
+  ])
+  expect pages.verdicts.lines() == [
+    "1 agreed",
+    "2 odd=B fields=x,y",
+    "3 unchecked absent=A,B,C",
+    "4 disputed fields=x absent=C",
+    "5-7 unchecked absent=A,B,C",
+    "8 unchecked absent=A,C",
+  ]
+  expect report.outcome() == :disagreement
+  expect report.finish().messages.lines().last_items(4) == [
+    "cycles: 8 (agreed 1, odd one out 1, disputed 1, unchecked 5)",
+    "A: absent 5",
+    "B: odd one out 1, absent 4",
+    "C: absent 6",
+  ]
+}
+
+test "a run only passes if all three agreed on every cycle" {
+  var report = Report.new(bench_standard())
+  expect report.outcome() == :incomplete
+  _ = report.add([judged(0, ["", "", ""])])
+  expect report.outcome() == :all_agreed
+  _ = report.add([each(judged(1, ["", "", "-"]), judged(Int.max_value(), ["", "", ""]))])
+  expect report.outcome() == :incomplete
+}
+
+test "a flood of notices is thinned out, and still counted" {
+  var report = Report.new(bench_standard())
+  pages = report.add(List.filled_by(150, cycle => Event.noticed(:b, :late(cycle))))
+  expect pages.messages.lines() == [
+    "B's record of cycle 0 came after the verdict",
+    "B's record of cycle 9 came after the verdict (10 so far)",
+    "B's record of cycle 99 came after the verdict (100 so far)",
+  ]
+  expect report.finish().messages.contains("B: late records 150\n")
+}
