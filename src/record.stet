@@ -19,6 +19,7 @@ pub table Damage | reason: Str {
   joined         | "it has an @ or a # in the middle"
   bad_field      | "it has a word that isn't NAME=VALUE"
   repeated_field | "it has a field twice"
+  unfinished     | "it was never finished"
 }
 
 const line_starts = ascii_set("@#")

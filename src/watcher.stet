@@ -1,0 +1,48 @@
+// The loop that carries lines from the logs to the bench, and its events to the results.
+import ./bench { Bench }
+import ./computer { Computer }
+import ./follow { Follower, Piece }
+import ./report { Outcome, Report }
+import ./results { Results }
+import ./vote { Standard }
+
+pub data Plan { logs: [Path; 3], out: Path, standard: Standard }
+
+type Watcher { followers: List<Follower>, bench: Bench, report: Report, results: Results }
+
+pub fn run(plan: Plan) -> Outcome {
+  var watcher = Watcher {
+    followers: plan.logs.map(path => Follower.open(path)),
+    bench: Bench.new(plan.standard),
+    report: Report.new(plan.standard),
+    results: Results.create(plan.out),
+  }
+
+  while not watcher.bench.have_all_logs_ended() { watcher.take_turn() }
+  watcher.results.write(watcher.report.finish())
+  watcher.results.sync()
+  watcher.report.outcome()
+}
+
+// Reads a chunk of each log, and writes whatever that settles.
+fn Watcher.take_turn(edit self) {
+  for computer in Computer.all {
+    if @bench.wants_lines(computer) { @read(computer) }
+  }
+
+  @results.write(@report.add(@bench.advance()))
+}
+
+fn Watcher.read(edit self, computer: Computer) {
+  edit follower = @followers[Int(computer)]
+  if follower.read(piece => deliver(edit @bench, computer, piece)) { return }
+  follower.finish(piece => deliver(edit @bench, computer, piece))
+  @bench.end_log(computer)
+}
+
+fn deliver(edit to: Bench, computer: Computer, piece: Piece) {
+  match piece {
+    :line(line) => to.add_line(computer, line)
+    :stump => to.notice(computer, :unreadable(:unfinished))
+  }
+}
