@@ -2,6 +2,7 @@
 // no clock, so the same lines always give the same events.
 import ./align { Aligner, Row }
 import ./computer { Computer }
+import ./counter { Counter }
 import ./events { Event, Notice }
 import ./record { Cycle, Record }
 import ./vote { Standard }
@@ -16,6 +17,7 @@ pub type Bench { standard: Standard, read_ahead: Size, aligner: Aligner, lanes: 
 
 // What's known about one computer.
 type Lane {
+  counter: Counter = Counter.new(),
   notices: Deque<WaitingNotice> = Deque(),
   waiting_bytes: Int = 0,
   last_judged: Cycle? = none,  // the latest cycle whose row had this computer's record
@@ -40,7 +42,17 @@ fn Bench.is_full(self, computer: Computer) -> Bool { @lane(computer).waiting_byt
 
 pub fn Bench.add_line(edit self, computer: Computer, line: [u8]) {
   parsed = record.parse(line) catch damage { return @notice(computer, :unreadable(damage)) }
-  if take parsed is some(entry) { @add_record(computer, entry) }
+  findings = @lane(computer).counter.add(parsed else return)
+  for finding in take findings {
+    match take finding {
+      :in_step(entry) => @add_record(computer, entry)
+      :noticed(notice) => @notice(computer, notice)
+    }
+  }
+}
+
+fn Bench.release_held(edit self, computer: Computer) {
+  if @lane(computer).counter.release() is some(entry) { @add_record(computer, entry) }
 }
 
 fn Bench.add_record(edit self, computer: Computer, take entry: Record) {
@@ -61,7 +73,10 @@ pub fn Bench.notice(edit self, computer: Computer, take notice: Notice) {
 }
 
 // Says that no more of this log will be read, so that no cycle waits for it.
-pub fn Bench.end_log(edit self, computer: Computer) { @lane(computer).has_ended = true }
+pub fn Bench.end_log(edit self, computer: Computer) {
+  @release_held(computer)
+  @lane(computer).has_ended = true
+}
 
 pub fn Bench.have_all_logs_ended(self) -> Bool { @lanes.all(lane => lane.has_ended) }
 

@@ -60,3 +60,20 @@ test "a log is only read so far ahead of the others" {
   bench.add_lines(:c, "@1")
   expect bench.story() == ["1 agreed"] and bench.wants_lines(:a)
 }
+
+test "a computer is followed through a reboot, and its own count isn't compared" {
+  whole = "@1 x=1;@2 x=2;@3 x=3;@4 x=4;@5 x=5;@6 x=6"
+  rebooting = "@1 boot=1 x=1;@0 boot=2 x=0;@1 boot=2 x=0;@2 boot=2 x=0;@5 boot=2 x=5;@6 boot=2 x=0"
+  expect replay([rebooting, whole, whole]).filter(line => not line.contains("left out")) == [
+    "1 agreed",
+    "A rebooted (boot 2)",
+    "A restarted its count at 0",
+    "A dropped out at cycle 2",
+    "2 agreed",
+    "3 agreed",
+    "4 agreed",
+    "A rejoined at cycle 5, having missed 3",
+    "5 agreed",
+    "6 odd A",
+  ]
+}

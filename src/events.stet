@@ -13,7 +13,13 @@ pub type Notice =
   | dropped_out(Cycle)
   | rejoined(Cycle, missed: Int)
   | log_ended(before: Cycle)
+  | rebooted(boot: Text)
+  | count_restarted(Cycle)
+  // Each of these is about a line that's left out of the comparison.
   | unreadable(Damage)
+  | out_of_step(Cycle)
+  | misnumbered(Cycle)
+  | repeated(Cycle)
   | late(Cycle)
 
 // A sentence about the computer with this label.
@@ -23,6 +29,11 @@ pub table Notice.sentence(self, label: Str) -> Text {
   :dropped_out(cycle)      | _ => "{label} dropped out at cycle {cycle}"
   :rejoined(cycle, missed) | _ => "{label} rejoined at cycle {cycle}, having missed {missed}"
   :log_ended(cycle)        | _ => "{label}'s log ends before cycle {cycle}"
+  :rebooted(boot)          | _ => "{label} rebooted (boot {boot})"
+  :count_restarted(cycle)  | _ => "{label} restarted its count at {cycle}"
+  :out_of_step(_)          | _ => "{label} is off the bench's count, so its records are left out"
+  :misnumbered(cycle)      | _ => "{label}'s record of cycle {cycle} is out of sequence, and left out"
+  :repeated(cycle)         | _ => "{label} logged cycle {cycle} again, and the repeat is left out"
   :unreadable(damage)      | _ => "{label} has a line that's left out, since {damage.reason}"
   :late(cycle)             | _ => "{label}'s record of cycle {cycle} came after the verdict"
 }

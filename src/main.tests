@@ -82,3 +82,13 @@ test "a run whose results can't be saved doesn't pass" with scenarios {
     expect replay().exit_code == 2
   })
 }
+
+test "a run doesn't pass if the whole bench restarted, and the rest wasn't compared"
+    with scenarios {
+  with_logs(steady + steady, steady + steady, steady + steady, () => {
+    result = replay()
+    expect result.exit_code == 3
+    expect result.stdout.contains("C: count restarts 1, records off the bench's count 3\n")
+    expect verdicts() == ["1 agreed", "2 agreed", "3 agreed"]
+  })
+}

@@ -14,7 +14,7 @@ pub data Pages {
 pub table Outcome | exit_code: u8 {
   all_agreed      | 0
   disagreement    | 1
-  incomplete      | 3  // Nothing disagreed, but some cycles lacked a record, or there were none.
+  incomplete      | 3  // Nothing disagreed, but not everything could be compared.
 }
 
 pub type Report {
@@ -27,7 +27,16 @@ pub type Report {
 }
 
 // One computer's counts.
-type Totals { judged: Int = 0, blamed: Int = 0, unreadable: Int = 0, late: Int = 0 }
+type Totals {
+  judged: Int = 0,
+  blamed: Int = 0,
+  reboots: Int = 0,
+  count_restarts: Int = 0,
+  unreadable: Int = 0,
+  out_of_step: Int = 0,
+  out_of_sequence: Int = 0,
+  late: Int = 0,
+}
 
 pub fn Report.new(take standard: Standard) -> Report { Report { standard } }
 
@@ -100,11 +109,19 @@ fn Report.add_notice(edit self, computer: Computer, notice: Notice, edit pages: 
 // Adds a notice to its total. If it's of a kind that can come with every line, returns that total.
 fn Totals.count(edit self, notice: Notice) -> Int? {
   match notice {
-    :unreadable(_) => increment(edit @unreadable)
-    :late(_) => increment(edit @late)
-    else => none
+    :unreadable(_) => return increment(edit @unreadable)
+    :out_of_step(_) => return increment(edit @out_of_step)
+    :misnumbered(_) | :repeated(_) => return increment(edit @out_of_sequence)
+    :late(_) => return increment(edit @late)
+    :rebooted(_) => @reboots += 1
+    :count_restarted(_) => @count_restarts += 1
+    else => {}
   }
+
+  none
 }
+
+fn Totals.left_out(self) -> Int { @unreadable + @out_of_step + @out_of_sequence + @late }
 
 fn increment(edit count: Int) -> Int {
   count += 1
@@ -126,7 +143,8 @@ fn Report.blamed(self) -> Int { @totals.sum(totals => totals.blamed) }
 
 pub fn Report.outcome(self) -> Outcome {
   if @blamed() + @disputed > 0 { return :disagreement }
-  is_complete = @agreed > 0 and @totals.all(totals => totals.judged == @cycle_count())
+  is_complete = @agreed > 0
+    and @totals.all(totals => totals.judged == @cycle_count() and totals.left_out() == 0)
   if is_complete { :all_agreed } else { :incomplete }
 }
 
@@ -148,6 +166,10 @@ fn Totals.summary(self, cycles: i128) -> Text {
   counts: List<(Str, i128)> = [
     ("odd one out", @blamed),
     ("absent", cycles - @judged),
+    ("reboots", @reboots),
+    ("count restarts", @count_restarts),
+    ("records off the bench's count", @out_of_step),
+    ("records out of sequence", @out_of_sequence),
     ("late records", @late),
     ("unreadable lines", @unreadable),
   ]

@@ -1,0 +1,120 @@
+// Follows one computer's cycle counter, to tell which of its records carry the bench's cycle.
+//
+// A computer that reboots may count from 0 until it picks up the bench's cycle again. Its "cycle 7"
+// is then not the others' cycle 7, and still isn't if it counts past the point where it stopped.
+import ./events { Notice }
+import ./record { Cycle, Record }
+
+pub type Counter {
+  boot: Text? = none,
+  position: Position = :unknown,
+  // A record that jumped ahead. It's held until the next one shows that its number wasn't corrupt.
+  held: Record? = none,
+}
+
+type Position = unknown | in_step(Cycle) | out_of_step(OwnCount)
+
+type OwnCount {
+  stopped_at: Cycle,  // the last of the bench's cycles that it logged
+  latest: Cycle,      // in its own count
+  behind: i128,       // The bench is at least this far ahead, since time hasn't gone back.
+}
+
+pub type Finding = in_step(Record) | noticed(Notice)
+
+type Move = next | jump | repeat | fall | own_count
+
+pub fn Counter.new() -> Counter { Counter {} }
+
+// Takes the log's next record, and returns what can now be said about it and the one before.
+pub fn Counter.add(edit self, take entry: Record) -> List<Finding> {
+  var found = List<Finding>()
+  if @held is some(suspect) and @is_contradicted(suspect, entry) {
+    found.push(:noticed(:misnumbered(suspect.cycle)))
+    @held = none
+  }
+
+  if @release() is some(confirmed) { found.push(:in_step(confirmed)) }
+  if entry.boot is some(boot) and @boot != boot {
+    if @boot is not none { found.push(:noticed(:rebooted(boot))) }
+    @boot = boot
+  }
+
+  cycle = entry.cycle
+  match @position.move_to(cycle) {
+    :next => {
+      @position = :in_step(cycle)
+      found.push(:in_step(entry))
+    }
+    :jump => @held = entry
+    :repeat => found.push(:noticed(:repeated(cycle)))
+    :fall => {
+      found.push(:noticed(:count_restarted(cycle)))
+      found.push(:noticed(:out_of_step(cycle)))
+      @position.count_alone(cycle)
+    }
+    :own_count => {
+      found.push(:noticed(:out_of_step(cycle)))
+      @position.count_alone(cycle)
+    }
+  }
+
+  found
+}
+
+// Believes the held record, if there is one, and returns it. Call this when no other is coming.
+pub fn Counter.release(edit self) -> Record? {
+  entry = try @held.take()
+  @position = :in_step(entry.cycle)
+  entry
+}
+
+// Returns true if the count went on as if the suspect had never jumped, as in 100, 4197, 102.
+fn Counter.is_contradicted(self, suspect: Record, next: Record) -> Bool {
+  next.boot == suspect.boot
+    and @position.latest() is some(before)
+    and before < next.cycle < suspect.cycle
+}
+
+fn Position.latest(self) -> Cycle? {
+  match self {
+    :unknown => none
+    :in_step(latest) => latest
+    :out_of_step(own) => own.latest
+  }
+}
+
+fn Position.move_to(self, cycle: Cycle) -> Move {
+  // A count that has restarted never gets back in step just by counting, however high it gets.
+  claim if self is :out_of_step(own) and result is :next | :jump {
+    cycle > own.latest + 1 and cycle > own.stopped_at
+  }
+
+  latest = @latest() else return :next
+  if cycle == latest { return :repeat }
+  if cycle < latest { return :fall }
+  if self is :out_of_step(own) {
+    return if own.rejoins_at(cycle) { :jump } else { :own_count }
+  }
+
+  if cycle - latest == 1 { :next } else { :jump }
+}
+
+// A computer picks up the bench's cycle by a jump to beyond where it stopped. Once its own count is
+// past that point, a few lost lines look the same, so the jump has to make up all that it's behind.
+fn OwnCount.rejoins_at(self, cycle: Cycle) -> Bool {
+  jump = cycle - @latest
+  jump > 1 and cycle > @stopped_at and (@latest <= @stopped_at or jump >= @behind)
+}
+
+fn Position.count_alone(edit self, cycle: Cycle) {
+  var own = match self {
+    :unknown => panic("a first record is taken to be in step")
+    :in_step(latest) => OwnCount { stopped_at: latest, latest, behind: 0 }
+    :out_of_step(own_count) => own_count
+  }
+
+  if cycle < own.latest { own.behind += i128(own.latest) + 1 - cycle }
+  own.latest = cycle
+  self = :out_of_step(own)
+}
