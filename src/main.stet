@@ -16,6 +16,7 @@ data Options {
   out: cli.File,                   // a new or empty folder for the results
   tolerances: List<(Text, Text)>,  // how far apart a measured field's values may be
   ignored: List<Text>,             // a field that isn't compared, such as a timestamp
+  context: Size = 5,               // how many cycles to save on each side of a disagreement
 }
 
 Options is cli.Cli {
@@ -25,6 +26,7 @@ Options is cli.Cli {
   out as "-o --out FOLDER"
   tolerances as "-t --tolerance FIELD=AMOUNT"
   ignored as "-i --ignore FIELD"
+  context as "--context CYCLES"
 }
 
 const trouble: u8 = 2
@@ -59,6 +61,7 @@ fn run(options: Options) -> u8 {
     logs: [options.a.path(), options.b.path(), options.c.path()],
     out: options.out.path(),
     standard: read_standard(options),
+    context: options.context,
   }
 
   check_distinct(plan.logs)

@@ -32,6 +32,8 @@ test "the odd one out is named" with scenarios {
   with_logs(steady, steady.replace("20", "21"), steady, () => {
     expect replay().exit_code == 1
     expect verdicts() == ["1 agreed", "2 odd=B fields=x", "3 agreed"]
+    evidence = read_file("out/incident-00000002.txt") else ""
+    expect evidence.contains("cycle 2: B is the odd one out\n") and evidence.count("@") == 9
   })
 }
 
@@ -90,5 +92,16 @@ test "a run doesn't pass if the whole bench restarted, and the rest wasn't compa
     expect result.exit_code == 3
     expect result.stdout.contains("C: count restarts 1, records off the bench's count 3\n")
     expect verdicts() == ["1 agreed", "2 agreed", "3 agreed"]
+  })
+}
+
+test "whatever fails, a saved verdict of disagreement has its evidence" with scenarios {
+  with_logs(steady, steady.replace("20", "21"), steady, () => {
+    result = simulate(() => replay())
+    expect result.exit_code != 0
+    if result.exit_code == 1 { expect verdicts().size == 3 }
+    if verdicts().has("2 odd=B fields=x") {
+      expect (read_file("out/incident-00000002.txt") else "").count("@") == 9
+    }
   })
 }

@@ -2,14 +2,10 @@
 import ./align { Row }
 import ./computer { Computer }
 import ./events { Event, Notice }
+import ./incidents { Recorder }
+import ./pages { Pages }
 import ./record { Cycle }
 import ./vote { Standard, Verdict }
-
-// Text that's ready to be written.
-pub data Pages {
-  messages: Text = "",  // for whoever is watching
-  verdicts: Text = "",  // a line for each cycle
-}
 
 pub table Outcome | exit_code: u8 {
   all_agreed      | 0
@@ -19,6 +15,7 @@ pub table Outcome | exit_code: u8 {
 
 pub type Report {
   standard: Standard,
+  recorder: Recorder,
   first: Cycle? = none,
   last: Cycle? = none,
   agreed: Int = 0,
@@ -38,13 +35,18 @@ type Totals {
   late: Int = 0,
 }
 
-pub fn Report.new(take standard: Standard) -> Report { Report { standard } }
+pub fn Report.new(standard: Standard, context: Size) -> Report {
+  Report { standard, recorder: Recorder.new(standard, context) }
+}
 
-pub fn Report.add(edit self, events: [Event]) -> Pages {
+pub fn Report.add(edit self, take events: List<Event>) -> Pages {
   var pages = Pages {}
-  for event in events {
-    match event {
-      :judged(row, verdict) => @add_verdict(row, verdict, edit pages)
+  for event in take events {
+    match take event {
+      :judged(row, verdict) => {
+        @add_verdict(row, verdict, edit pages)
+        @recorder.add(row, verdict, edit pages)
+      }
       :noticed(computer, notice) => @add_notice(computer, notice, edit pages)
     }
   }
@@ -151,6 +153,7 @@ pub fn Report.outcome(self) -> Outcome {
 // Returns the last of the text, which ends with a summary.
 pub fn Report.finish(edit self) -> Pages {
   var pages = Pages {}
+  @recorder.close(edit pages)
   cycles = @cycle_count()
   unchecked = cycles - @agreed - @blamed() - @disputed
   pages.messages.add("cycles: {cycles} (agreed {@agreed}, odd one out {@blamed()}, ")

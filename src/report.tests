@@ -6,7 +6,7 @@ fn judged(cycle: Int, outputs: [Str]) -> Event {
 }
 
 test "each cycle has a line, and cycles that nobody logged share one" {
-  var report = Report.new(bench_standard())
+  var report = Report.new(bench_standard(), context: 1)
   pages = report.add([
     judged(1, ["x=1", "x=1", "x=1"]),
     judged(2, ["x=1 y=1", "x=2 y=2", "x=1 y=1"]),
@@ -31,7 +31,7 @@ test "each cycle has a line, and cycles that nobody logged share one" {
 }
 
 test "a run only passes if all three agreed on every cycle" {
-  var report = Report.new(bench_standard())
+  var report = Report.new(bench_standard(), context: 1)
   expect report.outcome() == :incomplete
   _ = report.add([judged(0, ["", "", ""])])
   expect report.outcome() == :all_agreed
@@ -40,7 +40,7 @@ test "a run only passes if all three agreed on every cycle" {
 }
 
 test "a flood of notices is thinned out, and still counted" {
-  var report = Report.new(bench_standard())
+  var report = Report.new(bench_standard(), context: 1)
   pages = report.add(List.filled_by(150, cycle => Event.noticed(:b, :late(cycle))))
   expect pages.messages.lines() == [
     "B's record of cycle 0 came after the verdict",

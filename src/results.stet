@@ -1,8 +1,8 @@
 // The folder that a run's results go in. Nothing else in the program writes a file.
 import io
-import ./report { Pages }
+import ./pages { Pages, incident_name }
 
-pub type Results { verdicts: io.File, messages: io.File }
+pub type Results { folder: Path, verdicts: io.File, messages: io.File }
 
 // The folder has to be empty, so that no earlier evidence is lost, and no cycle in it gets a second
 // verdict. If two runs start at once, only one can create the first file.
@@ -12,10 +12,12 @@ pub fn Results.create(folder: Path) -> Results {
   verdicts = io.create_new("{folder}/verdicts.txt", none)
   messages = io.create_new("{folder}/events.txt", none)
   io.sync(folder)
-  Results { verdicts, messages }
+  Results { folder, verdicts, messages }
 }
 
+// The evidence is synced first, so that even after a power cut no verdict is without it.
 pub fn Results.write(edit self, pages: Pages) {
+  for first, text in pages.evidence { io.append_lines("{@folder}/{incident_name(first)}", text) }
   if not pages.verdicts.is_empty() { @verdicts.add(pages.verdicts) }
   if not pages.messages.is_empty() {
     @messages.add(pages.messages)

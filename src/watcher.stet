@@ -6,7 +6,7 @@ import ./report { Outcome, Report }
 import ./results { Results }
 import ./vote { Standard }
 
-pub data Plan { logs: [Path; 3], out: Path, standard: Standard }
+pub data Plan { logs: [Path; 3], out: Path, standard: Standard, context: Size }
 
 type Watcher { followers: List<Follower>, bench: Bench, report: Report, results: Results }
 
@@ -14,7 +14,7 @@ pub fn run(plan: Plan) -> Outcome {
   var watcher = Watcher {
     followers: plan.logs.map(path => Follower.open(path)),
     bench: Bench.new(plan.standard),
-    report: Report.new(plan.standard),
+    report: Report.new(plan.standard, plan.context),
     results: Results.create(plan.out),
   }
 

@@ -1,0 +1,10 @@
+import ./record { Cycle }
+
+// Text that's ready to be written.
+pub data Pages {
+  messages: Text = "",                 // for whoever is watching
+  verdicts: Text = "",                 // a line for each cycle
+  evidence: Map<Cycle, Text> = Map(),  // what to add to each incident's file, by its first cycle
+}
+
+pub fn incident_name(first: Cycle) -> Text { "incident-{first.zero_pad(8)}.txt" }
