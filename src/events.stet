@@ -13,6 +13,8 @@ pub type Notice =
   | dropped_out(Cycle)
   | rejoined(Cycle, missed: Int)
   | log_ended(before: Cycle)
+  | rotated
+  | truncated
   | rebooted(boot: Text)
   | count_restarted(Cycle)
   // Each of these is about a line that's left out of the comparison.
@@ -29,6 +31,8 @@ pub table Notice.sentence(self, label: Str) -> Text {
   :dropped_out(cycle)      | _ => "{label} dropped out at cycle {cycle}"
   :rejoined(cycle, missed) | _ => "{label} rejoined at cycle {cycle}, having missed {missed}"
   :log_ended(cycle)        | _ => "{label}'s log ends before cycle {cycle}"
+  :rotated                 | _ => "{label}'s log was rotated"
+  :truncated               | _ => "{label}'s log was cut back, and is being read from the top"
   :rebooted(boot)          | _ => "{label} rebooted (boot {boot})"
   :count_restarted(cycle)  | _ => "{label} restarted its count at {cycle}"
   :out_of_step(_)          | _ => "{label} is off the bench's count, so its records are left out"

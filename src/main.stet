@@ -47,15 +47,6 @@ fn read_standard(options: Options) -> Standard {
   standard
 }
 
-// A log that was given twice would agree with itself, and outvote the third.
-fn check_distinct(logs: [Path]) {
-  for at, log in logs {
-    if logs[..at].any(other => other.display() == log.display() or io.is_same_file(other, log)) {
-      fail BadOption { message: "{log.display()} is given for two computers" }
-    }
-  }
-}
-
 fn run(options: Options) -> u8 {
   plan = Plan {
     logs: [options.a.path(), options.b.path(), options.c.path()],
@@ -64,7 +55,6 @@ fn run(options: Options) -> u8 {
     context: options.context,
   }
 
-  check_distinct(plan.logs)
   watcher.run(plan).exit_code
 }
 
@@ -73,6 +63,8 @@ fn main() -> u8 {
   run(options) catch e {
     match e {
       BadOption(bad) => io.report(trouble, "onevote: {system.unquoted_line(bad.message)}")
+      watcher.SharedLog(logs) =>
+        io.report(trouble, "onevote: {logs.first.label} and {logs.second.label} have the same log")
       io.Error(failure) => io.report(trouble, "onevote: {failure}")
     }
   }

@@ -61,7 +61,7 @@ fn expect_refusal(arguments: Str, message: Str) {
 
 test "mistakes in the command are refused before anything is written" with scenarios {
   with_logs(steady, steady, steady, () => {
-    expect_refusal("a b ./a -o out", "./a is given for two computers")
+    expect_refusal("a b ./a -o out", "A and C have the same log")
     expect_refusal("a b d -o out", "\"./d\": no such file or folder")
     expect_refusal("a b c -o out -t x=-1", "x's tolerance has to be a number, 0 or more")
     expect_refusal("a b c -o out -t x=1 -i x", "x has more than one --tolerance or --ignore")

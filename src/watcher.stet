@@ -8,11 +8,14 @@ import ./vote { Standard }
 
 pub data Plan { logs: [Path; 3], out: Path, standard: Standard, context: Size }
 
+// A log that's given for two computers would agree with itself, and outvote the third.
+pub data SharedLog { first: Computer, second: Computer }
+
 type Watcher { followers: List<Follower>, bench: Bench, report: Report, results: Results }
 
 pub fn run(plan: Plan) -> Outcome {
   var watcher = Watcher {
-    followers: plan.logs.map(path => Follower.open(path)),
+    followers: open_logs(plan.logs),
     bench: Bench.new(plan.standard),
     report: Report.new(plan.standard, plan.context),
     results: Results.create(plan.out),
@@ -22,6 +25,23 @@ pub fn run(plan: Plan) -> Outcome {
   watcher.results.write(watcher.report.finish())
   watcher.results.sync()
   watcher.report.outcome()
+}
+
+fn open_logs(paths: [Path]) -> List<Follower> {
+  var followers = paths.map(path => Follower.new(path))
+  for edit follower in followers { follower.look() }
+  check_distinct(followers)
+  followers
+}
+
+fn check_distinct(followers: [Follower]) {
+  for second in Computer.all {
+    for first in Computer.all[..Int(second)] {
+      if followers[Int(first)].shares_a_file_with(followers[Int(second)]) {
+        fail SharedLog { first, second }
+      }
+    }
+  }
 }
 
 // Reads a chunk of each log, and writes whatever that settles.
@@ -44,5 +64,7 @@ fn deliver(edit to: Bench, computer: Computer, piece: Piece) {
   match piece {
     :line(line) => to.add_line(computer, line)
     :stump => to.notice(computer, :unreadable(:unfinished))
+    :rotated => to.notice(computer, :rotated)
+    :truncated => to.notice(computer, :truncated)
   }
 }

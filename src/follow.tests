@@ -1,0 +1,91 @@
+import system { FakeDisk }
+
+with Fs, Disk, FileInfo, FileControl = FakeDisk.new()
+
+fn append(path: Path, text: Str) { io.open_to_write(path).add(text) }
+
+fn empty_out(path: Path) { io.open_to_write(path).resize(0) }
+
+// All that's new, with a space after each piece.
+fn Follower.news(edit self) -> Text {
+  @look() catch io.Error { reason: :missing, .. } {}
+  var seen = ""
+  while @read(piece => seen.add("{describe(piece)} ")) {}
+  seen
+}
+
+table describe(piece: Piece) -> Text {
+  :line(line) => line.utf8_lossy()
+  :stump      => "(stump)"
+  :rotated    => "(rotated)"
+  :truncated  => "(truncated)"
+}
+
+fn following(start: Str) -> Follower {
+  var follower = Follower.new("log")
+  append("log", start)
+  _ = follower.news()
+  follower
+}
+
+test "a line waits for its end, in a log that didn't exist at first" {
+  var follower = Follower.new("log")
+  expect follower.news() == ""
+  append("log", "one\ntw")
+  expect follower.news() == "one "
+  append("log", "o\n")
+  expect follower.news() == "two " and follower.news() == ""
+}
+
+test "a renamed log is read until its writer moves to the new one" {
+  var follower = following("one\n")
+  io.rename("log", "log.1")
+  append("log", "")
+  expect follower.news() == ""
+  append("log.1", "two\n")
+  expect follower.news() == "two "
+  append("log.1", "three\nfo")
+  append("log", "ur\n")
+  expect follower.news() == "three (rotated) (stump) ur "
+}
+
+test "files that were seen are read in order, even once they've been removed" {
+  var follower = following("")
+  for line in ["one\n", "two\n", "three\n"] {
+    append("log", line)
+    follower.look()
+    io.remove("log")
+  }
+
+  expect follower.news() == "one (rotated) two (rotated) three "
+}
+
+test "a log that's emptied is read from the top, even if it has grown back" {
+  var follower = following("@1 x=1\n@2 x=")
+  empty_out("log")
+  again = each("", "@8 x=8\n", "@8 x=8\n@9 x=9\n")
+  append("log", again)
+  expect follower.news() == "(stump) (truncated) {again.replace("\n", " ")}"
+}
+
+test "the gap that's left by a writer that doesn't append is skipped" {
+  var follower = following("one\n")
+  empty_out("log")
+  io.open_to_write("log").write_at(200_000, "two\n")
+  expect follower.news() == "(truncated) two "
+}
+
+test "a log that's replaced by a longer copy isn't read twice" {
+  var follower = following("one\ntw")
+  io.save("log", "one\ntwo\n")
+  expect follower.news() == "(rotated) two "
+}
+
+test "a line may be longer than any chunk" {
+  var follower = following("one\n")
+  long = "0123456789".repeat(each(409, 410, 6553, 6554, 50_000))
+  append("log", long)
+  expect follower.news() == ""
+  append("log", "\ntwo\n")
+  expect follower.news() == "{long} two "
+}
