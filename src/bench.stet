@@ -1,9 +1,10 @@
 // Takes the three logs' lines as they come, and gives each cycle its verdict. It uses no files and
-// no clock, so the same lines always give the same events.
+// is told the time. Each turn is `begin_turn`, then what was read from the logs, then `advance`.
 import ./align { Aligner, Row }
 import ./computer { Computer }
 import ./counter { Counter }
 import ./events { Event, Notice }
+import ./pulse { Pulse, Timing }
 import ./record { Cycle, Record }
 import ./vote { Standard }
 
@@ -13,29 +14,52 @@ pub const default_read_ahead = 8 << 20
 // What each waiting record or notice counts for, on top of its line's bytes.
 const item_weight = 64
 
-pub type Bench { standard: Standard, read_ahead: Size, aligner: Aligner, lanes: [Lane; 3] }
+pub type Bench {
+  standard: Standard,
+  timing: Timing,
+  read_ahead: Size,
+  now: MonotonicTime,
+  aligner: Aligner,
+  lanes: [Lane; 3],
+}
 
 // What's known about one computer.
 type Lane {
+  pulse: Pulse,
   counter: Counter = Counter.new(),
+  arrivals: Deque<MonotonicTime> = Deque(),  // when each of its waiting records was read
   notices: Deque<WaitingNotice> = Deque(),
   waiting_bytes: Int = 0,
   last_judged: Cycle? = none,  // the latest cycle whose row had this computer's record
   is_absent: Bool = false,
+  is_read_out: Bool = false,  // whether this turn reached the end of what's been written
   has_ended: Bool = false,
 }
 
 // A notice waits for the records that came before it in its log, so that it's reported in order.
 type WaitingNotice { after: Cycle?, notice: Notice }
 
-pub fn Bench.new(take standard: Standard, read_ahead: Size = default_read_ahead) -> Bench {
-  Bench { standard, read_ahead, aligner: Aligner.new(), lanes: [Lane {}, Lane {}, Lane {}] }
+pub fn Bench.new(
+  take standard: Standard,
+  timing: Timing,
+  now: MonotonicTime,
+  read_ahead: Size = default_read_ahead,
+) -> Bench {
+  lane = Lane { pulse: Pulse.new(now) }
+  Bench { standard, timing, read_ahead, now, aligner: Aligner.new(), lanes: [lane, lane, lane] }
+}
+
+// Take `now` before reading, so that a log is never found silent for a time that it wasn't read.
+pub fn Bench.begin_turn(edit self, now: MonotonicTime) {
+  @now = now
+  for edit lane in @lanes { lane.is_read_out = false }
 }
 
 fn Bench.lane(self, computer: Computer) -> edit Lane { @lanes[Int(computer)] }
 
 pub fn Bench.wants_lines(self, computer: Computer) -> Bool {
-  not @lane(computer).has_ended and not @is_full(computer)
+  lane = @lane(computer)
+  not lane.has_ended and not lane.is_read_out and not @is_full(computer)
 }
 
 fn Bench.is_full(self, computer: Computer) -> Bool { @lane(computer).waiting_bytes > @read_ahead }
@@ -43,6 +67,12 @@ fn Bench.is_full(self, computer: Computer) -> Bool { @lane(computer).waiting_byt
 pub fn Bench.add_line(edit self, computer: Computer, line: [u8]) {
   parsed = record.parse(line) catch damage { return @notice(computer, :unreadable(damage)) }
   findings = @lane(computer).counter.add(parsed else return)
+
+  // Only progress counts as life, or a counter that's stuck would hold up the others for good.
+  if @lane(computer).counter.is_holding() or findings.any(finding => finding is :in_step(_)) {
+    @lane(computer).pulse.hear(@now)
+  }
+
   for finding in take findings {
     match take finding {
       :in_step(entry) => @add_record(computer, entry)
@@ -59,6 +89,7 @@ fn Bench.add_record(edit self, computer: Computer, take entry: Record) {
   (cycle, bytes) = (entry.cycle, weight(entry))
   if @aligner.add(computer, entry) {
     @lane(computer).waiting_bytes += bytes
+    @lane(computer).arrivals.push_back(@now)
   } else {
     @notice(computer, :late(cycle))
   }
@@ -70,6 +101,12 @@ pub fn Bench.notice(edit self, computer: Computer, take notice: Notice) {
   after = @aligner.queue(computer).last()?.cycle
   @lane(computer).notices.push_back(WaitingNotice { after, notice })
   @lane(computer).waiting_bytes += item_weight
+}
+
+// Says that all that's been written to this log so far has been read.
+pub fn Bench.reach_end(edit self, computer: Computer) {
+  @lane(computer).is_read_out = true
+  if @lane(computer).pulse.is_quiet(@now, @timing) { @release_held(computer) }
 }
 
 // Says that no more of this log will be read, so that no cycle waits for it.
@@ -84,6 +121,7 @@ pub fn Bench.have_all_logs_ended(self) -> Bool { @lanes.all(lane => lane.has_end
 pub fn Bench.advance(edit self) -> List<Event> {
   var found = List<Event>()
   loop {
+    @check_pulses()
     @release_notices(edit found)
     row = @aligner.next_row(@excused()) else return found
     for computer in Computer.all {
@@ -97,7 +135,41 @@ pub fn Bench.advance(edit self) -> List<Event> {
 
 // The logs that the next cycle doesn't have to wait for.
 fn Bench.excused(self) -> List<Computer> {
-  Computer.all.filter(computer => @lane(computer).has_ended)
+  Computer.all.filter(computer => @lane(computer).has_ended or @can_go_on_without(computer))
+}
+
+// Even a silent log gets its full time for each cycle, so that its first flush is compared when it
+// comes back, unless the others are backing up. And one log never goes on alone: it has nothing to
+// be compared with, and if its numbers were wrong it would make the other two late for good.
+fn Bench.can_go_on_without(self, computer: Computer) -> Bool {
+  waited = @waited_for(computer) else return false
+  @lane(computer).pulse.is_silent
+    and (waited >= @timing.patience or Computer.all.any(other => @is_full(other)))
+    and Computer.all.all(other => other == computer or not @aligner.queue(other).is_empty())
+}
+
+// How long the next cycle has waited for this log to be written to, if that's what it waits for.
+fn Bench.waited_for(self, computer: Computer) -> Duration? {
+  if not @lane(computer).is_read_out or not @aligner.queue(computer).is_empty() { return none }
+  cycle = try @aligner.next_cycle()
+  holders = Computer.all.filter(other => @aligner.queue(other).first()?.cycle == cycle)
+  holders.map(holder => @now - @lane(holder).arrivals[0]).max()
+}
+
+fn Bench.check_pulses(edit self) {
+  for computer in Computer.all {
+    if not @lane(computer).is_read_out { continue }
+    waited = @waited_for(computer)
+    change = @lane(computer).pulse.check(waited, @now, @timing) else continue
+
+    // A computer that's on its own count has been reported already, and isn't slow or silent.
+    if not @lane(computer).counter.is_in_step() { continue }
+    if change is :caught_up {
+      @notice(computer, :caught_up)
+    } else if waited is some(time) and @aligner.next_cycle() is some(cycle) {
+      @notice(computer, if change is :lags { :lags(cycle, time) } else { :silent(cycle, time) })
+    }
+  }
 }
 
 fn Bench.release_notices(edit self, edit found: List<Event>) {
@@ -124,6 +196,7 @@ fn Bench.follow(edit self, computer: Computer, row: Row) -> Notice? {
   was_absent = replace(edit lane.is_absent, row.record(computer) is none)
   if row.record(computer) is some(entry) {
     lane.waiting_bytes -= weight(entry)
+    lane.arrivals.pop_front()
     before = replace(edit lane.last_judged, row.cycle)
     if not was_absent { return none }
     return :rejoined(row.cycle, row.cycle - (before else return :joined(row.cycle)) - 1)

@@ -1,5 +1,9 @@
 import ./helpers { bench_standard }
 
+fn new_bench(read_ahead: Size = default_read_ahead) -> Bench {
+  Bench.new(bench_standard(), Timing { lag: 1s, patience: 5s }, Clock.monotonic(), read_ahead)
+}
+
 fn Bench.add_lines(edit self, computer: Computer, lines: Str) {
   for line in lines.split(';') { @add_line(computer, line) }
 }
@@ -14,7 +18,7 @@ fn Bench.story(edit self) -> List<Text> {
 
 // The story of three finished logs, whose lines are separated by semicolons.
 fn replay(logs: [Str]) -> List<Text> {
-  var bench = Bench.new(bench_standard())
+  var bench = new_bench()
   for computer in Computer.all {
     bench.add_lines(computer, logs[Int(computer)])
     bench.end_log(computer)
@@ -53,7 +57,7 @@ test "a damaged line is reported in its place, and nobody is blamed for it" {
 }
 
 test "a log is only read so far ahead of the others" {
-  var bench = Bench.new(bench_standard(), read_ahead: 100)
+  var bench = new_bench(read_ahead: 100)
   bench.add_lines(:a, "@1;@2")
   expect not bench.wants_lines(:a) and bench.wants_lines(:b)
   bench.add_lines(:b, "@1")
@@ -76,4 +80,79 @@ test "a computer is followed through a reboot, and its own count isn't compared"
     "5 agreed",
     "6 odd A",
   ]
+}
+
+// Lets time pass, and then finds these lines at the ends of the logs.
+fn Bench.after(edit self, time: Duration, a: Str = "", b: Str = "", c: Str = "") -> List<Text> {
+  @begin_turn(@now + time)
+  for computer in Computer.all {
+    @add_lines(computer, [a, b, c][Int(computer)])
+    @reach_end(computer)
+  }
+
+  @story()
+}
+
+test "a slow log lags, and is compared when it flushes" {
+  var bench = new_bench()
+  expect bench.after(1h, "@1;@2", "@1;@2").is_empty()
+  expect bench.after(1s) == ["C lags: cycle 1 has waited 1.0s for it"]
+  expect bench.after(3s, c: "@1;@2") == ["1 agreed", "2 agreed"]
+  expect bench.after(5s) == ["C has caught up"]
+}
+
+test "a log that keeps coming is waited for, however far behind it is" {
+  var bench = new_bench()
+  _ = bench.after(0s, "@1;@2;@3;@4", "@1;@2;@3;@4")
+  for cycle in 1..=4 {
+    expect bench.after(4s, c: "@{cycle}").first() == "{cycle} agreed"
+  }
+}
+
+test "the other two go on without a silent log, and its late records accuse nobody" {
+  var bench = new_bench()
+  _ = bench.after(0s, "@1;@2", "@1;@2", "@1")
+  _ = bench.after(4s, "@3", "@3")
+  expect bench.after(1s)
+    == ["C is silent: cycle 2 has waited 5.0s for it", "C dropped out at cycle 2", "2 agreed"]
+  expect bench.after(1s, c: "@2 x=9;@3") == [
+    "C's record of cycle 2 came after the verdict",
+    "C rejoined at cycle 3, having missed 1",
+    "3 agreed",
+  ]
+}
+
+test "a log that hasn't been read to its end isn't silent" {
+  var bench = new_bench()
+  _ = bench.after(0s, "@1", "@1")
+  bench.begin_turn(bench.now + 1h)
+  expect bench.story().is_empty()
+}
+
+test "one log can't run ahead of two that are silent" {
+  var bench = new_bench()
+  _ = bench.after(0s, "@1", "@1", "@1;@900;@901")
+  expect bench.after(1h).map(line => line.first_bytes(11)) == ["A is silent", "B is silent"]
+  expect bench.after(1s, "@2", "@2") == ["C dropped out at cycle 2", "2 agreed"]
+}
+
+test "a backlog doesn't wait again for a log that's known to be silent" {
+  var bench = new_bench(read_ahead: 100)
+  _ = bench.after(0s, "@1", "@1")
+  _ = bench.after(5s)
+  expect bench.after(0s, "@2;@3;@4", "@2;@3;@4") == ["2 agreed", "3 agreed"]
+}
+
+test "a record after a gap is compared even if no other follows it" {
+  var bench = new_bench()
+  _ = bench.after(0s, "@1;@2;@3", "@1;@2;@3", "@1;@3 x=9")
+  expect bench.after(5s).last() == "3 odd C"
+}
+
+test "a computer that's stuck, or on its own count, doesn't hold up the others" {
+  var bench = new_bench()
+  _ = bench.after(0s, "@8;@9", "@8;@9", "@8")
+  (first, second) = each(("@0", "@1"), ("@8", "@8"))
+  _ = bench.after(4s, c: first)
+  expect bench.after(1s, c: second).last_items(2) == ["C dropped out at cycle 9", "9 agreed"]
 }

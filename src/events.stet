@@ -13,6 +13,9 @@ pub type Notice =
   | dropped_out(Cycle)
   | rejoined(Cycle, missed: Int)
   | log_ended(before: Cycle)
+  | lags(waiting: Cycle, waited: Duration)
+  | silent(waiting: Cycle, waited: Duration)
+  | caught_up
   | rotated
   | truncated
   | rebooted(boot: Text)
@@ -31,6 +34,9 @@ pub table Notice.sentence(self, label: Str) -> Text {
   :dropped_out(cycle)      | _ => "{label} dropped out at cycle {cycle}"
   :rejoined(cycle, missed) | _ => "{label} rejoined at cycle {cycle}, having missed {missed}"
   :log_ended(cycle)        | _ => "{label}'s log ends before cycle {cycle}"
+  :lags(cycle, time)       | _ => "{label} lags: cycle {cycle} has waited {seconds(time)} for it"
+  :silent(cycle, time)     | _ => "{label} is silent: cycle {cycle} has waited {seconds(time)} for it"
+  :caught_up               | _ => "{label} has caught up"
   :rotated                 | _ => "{label}'s log was rotated"
   :truncated               | _ => "{label}'s log was cut back, and is being read from the top"
   :rebooted(boot)          | _ => "{label} rebooted (boot {boot})"
@@ -41,3 +47,5 @@ pub table Notice.sentence(self, label: Str) -> Text {
   :unreadable(damage)      | _ => "{label} has a line that's left out, since {damage.reason}"
   :late(cycle)             | _ => "{label}'s record of cycle {cycle} came after the verdict"
 }
+
+fn seconds(time: Duration) -> Text { "{time.float_seconds().to_fixed(1)}s" }

@@ -2,6 +2,7 @@
 import ./bench { Bench }
 import ./computer { Computer }
 import ./follow { Follower, Piece }
+import ./pulse { Timing }
 import ./report { Outcome, Report }
 import ./results { Results }
 import ./vote { Standard }
@@ -16,7 +17,7 @@ type Watcher { followers: List<Follower>, bench: Bench, report: Report, results:
 pub fn run(plan: Plan) -> Outcome {
   var watcher = Watcher {
     followers: open_logs(plan.logs),
-    bench: Bench.new(plan.standard),
+    bench: Bench.new(plan.standard, Timing { lag: forever, patience: forever }, Clock.monotonic()),
     report: Report.new(plan.standard, plan.context),
     results: Results.create(plan.out),
   }

@@ -1,0 +1,47 @@
+// Tells a log that's slow from one that has stopped, by how long it keeps a cycle waiting.
+
+pub data Timing {
+  lag: Duration,       // A log that keeps a cycle waiting this long is said to lag.
+  patience: Duration,  // If it has also given no record for this long, it's silent.
+}
+
+pub type Pulse {
+  heard_at: MonotonicTime,
+  lagged_at: MonotonicTime? = none,  // when it last lagged, unless it has caught up since
+  pub readonly is_silent: Bool = false,
+}
+
+pub type Change = lags | silent | caught_up
+
+pub fn Pulse.new(now: MonotonicTime) -> Pulse { Pulse { heard_at: now } }
+
+// Notes that the log has given a record.
+pub fn Pulse.hear(edit self, now: MonotonicTime) { (@heard_at, @is_silent) = (now, false) }
+
+pub fn Pulse.is_quiet(self, now: MonotonicTime, timing: Timing) -> Bool {
+  now - @heard_at >= timing.patience
+}
+
+// `waited` is how long the next cycle has waited for this log, or none if it isn't waiting for it.
+pub fn Pulse.check(edit self, waited: Duration?, now: MonotonicTime, timing: Timing) -> Change? {
+  // A log that's still giving records is never called silent, however far behind it is.
+  claim @is_silent
+    == (old @is_silent
+      or (waited is some(time) and time >= timing.patience and now - @heard_at >= timing.patience))
+
+  if waited is some(time) {
+    if time >= timing.patience and @is_quiet(now, timing) and not @is_silent {
+      (@lagged_at, @is_silent) = (now, true)
+      return :silent
+    }
+
+    if time >= timing.lag {
+      return if replace(edit @lagged_at, now) is none { :lags } else { none }
+    }
+  }
+
+  // A log that flushes in bursts is briefly up to date after each, which isn't worth reporting.
+  if @is_silent or now - (try @lagged_at) < timing.patience { return none }
+  @lagged_at = none
+  :caught_up
+}
