@@ -16,6 +16,7 @@ pub type Notice =
   | lags(waiting: Cycle, waited: Duration)
   | silent(waiting: Cycle, waited: Duration)
   | caught_up
+  | cannot_open(reason: Text)
   | rotated
   | truncated
   | rebooted(boot: Text)
@@ -37,6 +38,7 @@ pub table Notice.sentence(self, label: Str) -> Text {
   :lags(cycle, time)       | _ => "{label} lags: cycle {cycle} has waited {seconds(time)} for it"
   :silent(cycle, time)     | _ => "{label} is silent: cycle {cycle} has waited {seconds(time)} for it"
   :caught_up               | _ => "{label} has caught up"
+  :cannot_open(reason)     | _ => "{label}'s log can't be opened yet: {reason}"
   :rotated                 | _ => "{label}'s log was rotated"
   :truncated               | _ => "{label}'s log was cut back, and is being read from the top"
   :rebooted(boot)          | _ => "{label} rebooted (boot {boot})"

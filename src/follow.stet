@@ -40,6 +40,8 @@ pub fn Follower.look(edit self) {
   if not @holds(identity) { @files.push_back(LogFile { file, identity }) }
 }
 
+pub fn Follower.has_opened(self) -> Bool { not @files.is_empty() }
+
 fn Follower.holds(self, file: io.Stat) -> Bool {
   @files.any(held => held.identity.is_same_file(file))
 }

@@ -3,12 +3,15 @@
 // Lines up three flight computers' logs by cycle, and says which one disagrees.
 import cli
 import io
+import sockets
 import system
+import ./pulse { Timing }
 import ./tolerance { Tolerance }
 import ./vote { Standard }
 import ./watcher { Plan }
 
-// Compares three flight computers' logs, cycle by cycle, and names the odd one out.
+// Watches three flight computers' logs until Ctrl-C, compares them cycle by cycle, and names the
+// odd one out.
 data Options {
   a: cli.File,                     // the first computer's log
   b: cli.File,                     // the second computer's log
@@ -17,7 +20,12 @@ data Options {
   tolerances: List<(Text, Text)>,  // how far apart a measured field's values may be
   ignored: List<Text>,             // a field that isn't compared, such as a timestamp
   context: Size = 5,               // how many cycles to save on each side of a disagreement
+  lag: Wait = 1s,                  // report a log that keeps a cycle waiting this long
+  patience: Wait = 5s,             // go on without a log that's silent this long
+  once: Bool,                      // compare what the logs hold now, and exit
 }
+
+type Wait = Duration where it > 0s, "has to be more than 0s"
 
 Options is cli.Cli {
   a as "A"
@@ -27,6 +35,8 @@ Options is cli.Cli {
   tolerances as "-t --tolerance FIELD=AMOUNT"
   ignored as "-i --ignore FIELD"
   context as "--context CYCLES"
+  lag as "--lag TIME"
+  patience as "--patience TIME"
 }
 
 const trouble: u8 = 2
@@ -47,15 +57,20 @@ fn read_standard(options: Options) -> Standard {
   standard
 }
 
+fn folder_of(log: cli.File) -> Path { "{log.setting().parent_folder()}" }
+
 fn run(options: Options) -> u8 {
   plan = Plan {
     logs: [options.a.path(), options.b.path(), options.c.path()],
-    out: options.out.path(),
+    folders: [folder_of(options.a), folder_of(options.b), folder_of(options.c)],
     standard: read_standard(options),
     context: options.context,
+    timing: Timing { lag: options.lag, patience: options.patience },
+    once: options.once,
   }
 
-  watcher.run(plan).exit_code
+  out = options.out.path()
+  sockets.receive_signals([:int, :term, :hup], signals => watcher.run(plan, out, signals)).exit_code
 }
 
 fn main() -> u8 {
@@ -65,6 +80,7 @@ fn main() -> u8 {
       BadOption(bad) => io.report(trouble, "onevote: {system.unquoted_line(bad.message)}")
       watcher.SharedLog(logs) =>
         io.report(trouble, "onevote: {logs.first.label} and {logs.second.label} have the same log")
+      watcher.Interrupted(_) => io.report(trouble, "onevote: stopped before the end of the logs")
       io.Error(failure) => io.report(trouble, "onevote: {failure}")
     }
   }

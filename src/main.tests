@@ -1,11 +1,16 @@
 // These tests run the real main on a simulated machine. The scripts in test/ use a real one.
-import server/scenarios { CommandResult, read_file, run_command, set_disk_fault, write_file }
+import sim
+import tasks
+import server/scenarios {
+  CommandResult, read_file, remove_file, run_command, set_disk_fault, start_command, wait,
+  write_file,
+}
 
 fn with_logs(a: Str, b: Str, c: Str, scene: fn()) {
   scenarios.run(main, autostart: false, files: [("a", a), ("b", b), ("c", c)], scene)
 }
 
-fn replay(options: Str = "") -> CommandResult { run_command("a b c --out out {options}") }
+fn replay(options: Str = "") -> CommandResult { run_command("a b c --once --out out {options}") }
 
 fn verdicts() -> List<Text> {
   (read_file("out/verdicts.txt") else "").lines().map(line => "{line}")
@@ -62,7 +67,7 @@ fn expect_refusal(arguments: Str, message: Str) {
 test "mistakes in the command are refused before anything is written" with scenarios {
   with_logs(steady, steady, steady, () => {
     expect_refusal("a b ./a -o out", "A and C have the same log")
-    expect_refusal("a b d -o out", "\"./d\": no such file or folder")
+    expect_refusal("a b d -o out --once", "\"./d\": no such file or folder")
     expect_refusal("a b c -o out -t x=-1", "x's tolerance has to be a number, 0 or more")
     expect_refusal("a b c -o out -t x=1 -i x", "x has more than one --tolerance or --ignore")
     expect read_file("out/verdicts.txt") is none
@@ -103,5 +108,56 @@ test "whatever fails, a saved verdict of disagreement has its evidence" with sce
     if verdicts().has("2 odd=B fields=x") {
       expect (read_file("out/incident-00000002.txt") else "").count("@") == 9
     }
+  })
+}
+
+test "growing logs are judged as they grow, and a signal settles the rest" with scenarios {
+  sim.set_max_delay(0ms)  // The wait of 10 ms shows that a write wakes the watcher.
+  with_logs(steady, steady, "@1 x=10\n@2 x=2", () => {
+    process = start_command("a b c --out out")
+    wait(3s)
+    expect verdicts() == ["1 agreed"] and process.stdout().starts_with("C lags: cycle 2")
+    write_file("c", "@1 x=10\n@2 x=20\n")
+    wait(10ms)
+    expect verdicts() == ["1 agreed", "2 agreed"]
+    process.signal(each(:int, :term, :hup))
+    expect process.wait_for_exit(1s) == 3
+    expect verdicts() == ["1 agreed", "2 agreed", "3 agreed absent=C"]
+  })
+}
+
+test "a log that's missing is waited for, and then joins" with scenarios {
+  sim.set_max_delay(0ms)  // The messages have times in them.
+  with_logs(steady, steady, "", () => {
+    remove_file("c")
+    process = start_command("a b c --out out --patience 2s")
+    wait(3s)
+    expect verdicts().size == 3
+    for log in ["a", "b"] { write_file(log, "{steady}@4 x=40\n") }
+    write_file("c", "@4 x=41\n")
+    wait(1s)
+    expect process.stdout().lines() == [
+      "C's log can't be opened yet: no such file or folder",
+      "C lags: cycle 1 has waited 1.0s for it",
+      "C is silent: cycle 1 has waited 2.0s for it",
+      "C has no record of the first cycle, 1",
+      "C joined at cycle 4",
+      "cycle 4: C is the odd one out (x), see incident-00000004.txt",
+    ]
+  })
+}
+
+test "the results are finished even if the reader of the output has gone" with scenarios {
+  with_logs(steady, steady, "", () => {
+    process = start_command("a b c --out out")
+    process.close_output()
+    expect process.wait_for_exit(2s) == 3 and verdicts().size == 3
+  })
+}
+
+test "of two runs that start at once, only one gets the folder" with scenarios {
+  with_logs(steady, steady, steady, () => {
+    codes = simulate(only: [], () => tasks.map_index(2, _ => replay().exit_code))
+    expect codes.sorted() == [0, 2] and verdicts() == ["1 agreed", "2 agreed", "3 agreed"]
   })
 }

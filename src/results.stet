@@ -2,30 +2,44 @@
 import io
 import ./pages { Pages, incident_name }
 
-pub type Results { folder: Path, verdicts: io.File, messages: io.File }
+pub type Results {
+  folder: io.Folder,
+  verdicts: io.File,
+  messages: io.File,
+  stdout_failure: io.Error? = none,
+}
 
 // The folder has to be empty, so that no earlier evidence is lost, and no cycle in it gets a second
 // verdict. If two runs start at once, only one can create the first file.
-pub fn Results.create(folder: Path) -> Results {
-  io.make_folders(folder)
-  if not io.list_names(folder).is_empty() { fail io.error(folder, :not_empty) }
-  verdicts = io.create_new("{folder}/verdicts.txt", none)
-  messages = io.create_new("{folder}/events.txt", none)
-  io.sync(folder)
+pub fn Results.create(path: Path) -> Results {
+  folder = io.Folder.open_or_create(path)
+  if not folder.list_names().is_empty() { fail io.error(path, :not_empty) }
+  verdicts = folder.create_new("verdicts.txt", none)
+  messages = folder.create_new("events.txt", none)
+  folder.sync()
   Results { folder, verdicts, messages }
 }
 
 // The evidence is synced first, so that even after a power cut no verdict is without it.
 pub fn Results.write(edit self, pages: Pages) {
-  for first, text in pages.evidence { io.append_lines("{@folder}/{incident_name(first)}", text) }
+  for first, text in pages.evidence { @folder.append_lines(incident_name(first), text) }
   if not pages.verdicts.is_empty() { @verdicts.add(pages.verdicts) }
   if not pages.messages.is_empty() {
     @messages.add(pages.messages)
-    io.write_stdout(pages.messages)
+    @print(pages.messages)
   }
 }
 
-pub fn Results.sync(self) {
+// The files still get finished if this fails, as it does when Ctrl-C ends a `| tee` first.
+fn Results.print(edit self, text: Str) {
+  if @has_lost_stdout() { return }
+  io.write_stdout(text) catch e { @stdout_failure = e }
+}
+
+pub fn Results.has_lost_stdout(self) -> Bool { @stdout_failure is not none }
+
+pub fn Results.finish(self) {
   @verdicts.sync()
   @messages.sync()
+  if @stdout_failure is some(failure) and failure.reason is not :closed { fail failure }
 }

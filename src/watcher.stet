@@ -1,4 +1,7 @@
 // The loop that carries lines from the logs to the bench, and its events to the results.
+import sockets { SignalQueue }
+import system { FsError }
+import ./alarm { Alarm }
 import ./bench { Bench }
 import ./computer { Computer }
 import ./follow { Follower, Piece }
@@ -7,30 +10,57 @@ import ./report { Outcome, Report }
 import ./results { Results }
 import ./vote { Standard }
 
-pub data Plan { logs: [Path; 3], out: Path, standard: Standard, context: Size }
+pub data Plan {
+  logs: [Path; 3],
+  folders: [Path; 3],  // the ones that the logs are in
+  standard: Standard,
+  context: Size,
+  timing: Timing,
+  once: Bool,
+}
 
 // A log that's given for two computers would agree with itself, and outvote the third.
 pub data SharedLog { first: Computer, second: Computer }
 
-type Watcher { followers: List<Follower>, bench: Bench, report: Report, results: Results }
+// A signal came while the last of the logs was being read, so some cycles have no verdict.
+pub data Interrupted {}
 
-pub fn run(plan: Plan) -> Outcome {
+type Watcher {
+  followers: List<Follower>,
+  bench: Bench,
+  report: Report,
+  results: Results,
+  troubles: [FsError?; 3] = [none, none, none],  // why each log couldn't be opened last time
+}
+
+// Follows the logs until a signal, unless the plan says `once`, and then judges what's left.
+pub fn run(plan: Plan, out: Path, signals: SignalQueue) -> Outcome {
   var watcher = Watcher {
-    followers: open_logs(plan.logs),
-    bench: Bench.new(plan.standard, Timing { lag: forever, patience: forever }, Clock.monotonic()),
+    followers: open_logs(plan),
+    bench: Bench.new(plan.standard, plan.timing, Clock.monotonic()),
     report: Report.new(plan.standard, plan.context),
-    results: Results.create(plan.out),
+    results: Results.create(out),
   }
 
-  while not watcher.bench.have_all_logs_ended() { watcher.take_turn() }
+  if not plan.once { watcher.watch(Alarm.new(plan.folders), signals) }
+  while not watcher.bench.have_all_logs_ended() and signals.next(wait: 0s) is none {
+    watcher.take_turn(is_finishing: true)
+  }
+
   watcher.results.write(watcher.report.finish())
-  watcher.results.sync()
+  watcher.results.finish()
+  if not watcher.bench.have_all_logs_ended() { fail Interrupted {} }
   watcher.report.outcome()
 }
 
-fn open_logs(paths: [Path]) -> List<Follower> {
-  var followers = paths.map(path => Follower.new(path))
-  for edit follower in followers { follower.look() }
+fn open_logs(plan: Plan) -> List<Follower> {
+  var followers = plan.logs.map(path => Follower.new(path))
+  for edit follower in followers {
+    follower.look() catch e {
+      if plan.once or e.reason is not :missing { fail e }
+    }
+  }
+
   check_distinct(followers)
   followers
 }
@@ -45,18 +75,43 @@ fn check_distinct(followers: [Follower]) {
   }
 }
 
+fn Watcher.watch(edit self, alarm: Alarm, signals: SignalQueue) {
+  loop {
+    for computer in Computer.all { @look(computer) }
+    check_distinct(@followers)
+    if signals.next(wait: 0s) is not none or @results.has_lost_stdout() { return }
+    @take_turn(is_finishing: false)
+    if not Computer.all.any(computer => @bench.wants_lines(computer)) { alarm.wait() }
+  }
+}
+
+// A rotation may leave a log missing or closed to us for a moment, so this never gives up.
+fn Watcher.look(edit self, computer: Computer) {
+  edit follower = @followers[Int(computer)]
+  var trouble: FsError? = none
+  follower.look() catch e {
+    if e.reason is not :missing or not follower.has_opened() { trouble = e.reason }
+  }
+
+  if replace(edit @troubles[Int(computer)], trouble) != trouble and trouble is some(reason) {
+    @bench.notice(computer, :cannot_open("{reason}"))
+  }
+}
+
 // Reads a chunk of each log, and writes whatever that settles.
-fn Watcher.take_turn(edit self) {
+fn Watcher.take_turn(edit self, is_finishing: Bool) {
+  @bench.begin_turn(Clock.monotonic())
   for computer in Computer.all {
-    if @bench.wants_lines(computer) { @read(computer) }
+    if @bench.wants_lines(computer) { @read(computer, is_finishing) }
   }
 
   @results.write(@report.add(@bench.advance()))
 }
 
-fn Watcher.read(edit self, computer: Computer) {
+fn Watcher.read(edit self, computer: Computer, is_finishing: Bool) {
   edit follower = @followers[Int(computer)]
   if follower.read(piece => deliver(edit @bench, computer, piece)) { return }
+  if not is_finishing { return @bench.reach_end(computer) }
   follower.finish(piece => deliver(edit @bench, computer, piece))
   @bench.end_log(computer)
 }

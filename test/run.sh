@@ -13,11 +13,11 @@ expect_exit() {
 printf '@1 x=1.0\n@2 x=2.0\n' > a.log
 printf '@1 x=1.1\n@2 x=2.0\n' > b.log
 printf '@1 x=1.0\n@2 x=9.0\n' > c.log
-expect_exit 1 "$PROGRAM" a.log b.log c.log --out first --tolerance x=0.1
+expect_exit 1 "$PROGRAM" --once a.log b.log c.log --out first --tolerance x=0.1
 printf '1 agreed\n2 odd=C fields=x\n' | diff - first/verdicts.txt
 
 # A second name for a log isn't a second computer, and a pipe is refused without waiting on it.
 ln a.log link.log
-expect_exit 2 "$PROGRAM" a.log link.log c.log --out second
+expect_exit 2 "$PROGRAM" --once a.log link.log c.log --out second
 mkfifo pipe
-expect_exit 2 "$PROGRAM" a.log pipe c.log --out second
+expect_exit 2 "$PROGRAM" --once a.log pipe c.log --out second
