@@ -1,4 +1,5 @@
 import ./helpers { bench_standard }
+import ./vote { Verdict }
 
 fn new_bench(read_ahead: Size = default_read_ahead) -> Bench {
   Bench.new(bench_standard(), Timing { lag: 1s, patience: 5s }, Clock.monotonic(), read_ahead)
@@ -155,4 +156,102 @@ test "a computer that's stuck, or on its own count, doesn't hold up the others" 
   (first, second) = each(("@0", "@1"), ("@8", "@8"))
   _ = bench.after(4s, c: first)
   expect bench.after(1s, c: second).last_items(2) == ["C dropped out at cycle 9", "9 agreed"]
+}
+
+// The rest of this file plays a whole bench, with logs that flush at any time, and compares each
+// verdict with one that's worked out from what the computers really did in that cycle.
+
+// The outputs are 0.1 apart, which is the tolerance.
+type Act = low | middle | high | down | torn | counts_alone
+type Tick { a: Act, b: Act, c: Act }
+type Flush { computer: Computer, lines: Few, pause_seconds: Few }
+type Few = Int where 0 <= it <= 6
+
+const first_cycle = 1000
+
+fn Tick.act(self, computer: Computer) -> Act { [@a, @b, @c][Int(computer)] }
+
+table tenths(act: Act) -> Int? {
+  :low                            => 0
+  :middle                         => 1
+  :high                           => 2
+  :down or :torn or :counts_alone => none
+}
+
+fn log_of(ticks: [Tick], computer: Computer) -> Deque<Text> {
+  var lines = Deque<Text>(), own_count = 0
+  for at, tick in ticks {
+    (cycle, act) = (first_cycle + at, tick.act(computer))
+    if tenths(act) is some(digit) { lines.push_back("@{cycle} pitch={cycle}.{digit}") }
+    if act is :torn { lines.push_back("@{cycle} pitch=1@{cycle}") }
+    if act is :counts_alone { lines.push_back("@{own_count} pitch=0") }
+    own_count = if act is :counts_alone { own_count + 1 } else { 0 }
+  }
+
+  lines
+}
+
+fn true_verdict(tick: Tick, present: [Computer]) -> Verdict {
+  values = present.map(computer => tenths(tick.act(computer)) else panic("it has no record"))
+  if values.size < 2 { return :unchecked }
+  if values.all(x => values.all(y => (x - y).abs() <= 1)) { return :agreed }
+  for at, value in values {
+    others = values[..at] + values[at + 1..]
+    if others.size == 2 and (others[0] - others[1]).abs() <= 1 {
+      if others.all(other => (other - value).abs() > 1) { return :odd_one_out(present[at]) }
+    }
+  }
+
+  :disputed
+}
+
+fn play(ticks: [Tick], flushes: [Flush], patience: Duration) -> List<Event> {
+  var bench = Bench.new(bench_standard(), Timing { lag: 1s, patience }, Clock.monotonic())
+  var logs = Computer.all.map(computer => log_of(ticks, computer)), found = List<Event>()
+  for flush in flushes {
+    bench.begin_turn(bench.now + 1s * flush.pause_seconds)
+    for _ in 0..flush.lines {
+      bench.add_line(flush.computer, logs[Int(flush.computer)].pop_front() else break)
+    }
+
+    for computer in Computer.all { bench.reach_end(computer) }
+    found.append(bench.advance())
+  }
+
+  for computer in Computer.all {
+    for line in logs[Int(computer)] { bench.add_line(computer, line) }
+    bench.end_log(computer)
+  }
+
+  found + bench.advance()
+}
+
+test "however the logs flush, each cycle gets its true verdict, once" (
+  later_ticks: List<Tick>,
+  flushes: List<Flush>,
+  is_patient: Bool,
+) {
+  // A log's first record is all that says what the bench's count is.
+  ticks = [Tick { a: :low, b: :low, c: :low }] + later_ticks
+  var judged = List<Int>(), late = Set<(Int, Computer)>(), compared = Set<(Int, Computer)>()
+  for event in play(ticks, flushes, if is_patient { forever } else { 5s }) {
+    if event is :noticed(computer, :late(cycle)) { late.add((cycle, computer)) }
+    :judged(row, verdict) = event else continue
+    present = Computer.all.filter(computer => row.record(computer) is not none)
+    expect verdict == true_verdict(ticks[row.cycle - first_cycle], present)
+    judged.push(row.cycle)
+    for computer in present { compared.add((row.cycle, computer)) }
+  }
+
+  expect every at in 1..judged.size { judged[at - 1] < judged[at] }
+
+  // Each true record was compared, or else was reported as late, which takes running out of time.
+  expect not is_patient or late.is_empty()
+  for at, tick in ticks {
+    for computer in Computer.all {
+      key = (first_cycle + at, computer)
+      expect Int(compared.has(key)) + Int(late.has(key))
+        == Int(tenths(tick.act(computer)) is not none)
+    }
+  }
 }
