@@ -44,6 +44,8 @@ pub fn Aligner.new() -> Aligner { Aligner {} }
 
 pub fn Aligner.queue(self, computer: Computer) -> read Deque<Record> { @queues[Int(computer)] }
 
+pub fn Aligner.has_passed(self, cycle: Cycle) -> Bool { @last is some(last) and cycle <= last }
+
 // Returns false, and drops the record, if it's too late: its cycle has had its row, or the computer
 // has already given that cycle or a later one.
 pub fn Aligner.add(edit self, computer: Computer, take record: Record) -> Bool {

@@ -66,19 +66,20 @@ fn Bench.is_full(self, computer: Computer) -> Bool { @lane(computer).waiting_byt
 
 pub fn Bench.add_line(edit self, computer: Computer, line: [u8]) {
   parsed = record.parse(line) catch damage { return @notice(computer, :unreadable(damage)) }
-  findings = @lane(computer).counter.add(parsed else return)
-
-  // Only progress counts as life, or a counter that's stuck would hold up the others for good.
-  if @lane(computer).counter.is_holding() or findings.any(finding => finding is :in_step(_)) {
-    @lane(computer).pulse.hear(@now)
-  }
-
+  latest = parsed else return
+  cycle = latest.cycle
+  findings = @lane(computer).counter.add(latest)
   for finding in take findings {
     match take finding {
       :in_step(entry) => @add_record(computer, entry)
       :noticed(notice) => @notice(computer, notice)
     }
   }
+
+  // Only a record that can still be compared is a sign of life. Otherwise a counter that's stuck,
+  // or that started from 0 long after the others, would hold them up.
+  newest = @lane(computer).counter.held_cycle() else @aligner.queue(computer).last()?.cycle
+  if newest == cycle and not @aligner.has_passed(cycle) { @lane(computer).pulse.hear(@now) }
 }
 
 fn Bench.release_held(edit self, computer: Computer) {

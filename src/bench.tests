@@ -158,6 +158,14 @@ test "a computer that's stuck, or on its own count, doesn't hold up the others" 
   expect bench.after(1s, c: second).last_items(2) == ["C dropped out at cycle 9", "9 agreed"]
 }
 
+test "a computer that starts from 0 long after the others doesn't hold them up" {
+  var bench = new_bench()
+  _ = bench.after(0s, "@900", "@900")
+  _ = bench.after(5s, "@901", "@901")
+  _ = bench.after(4s, c: "@0")
+  expect bench.after(1s, c: "@1") == ["C's record of cycle 1 came after the verdict", "901 agreed"]
+}
+
 // The rest of this file plays a whole bench, with logs that flush at any time, and compares each
 // verdict with one that's worked out from what the computers really did in that cycle.
 

@@ -26,10 +26,10 @@ type Move = next | jump | repeat | fall | own_count
 
 pub fn Counter.new() -> Counter { Counter {} }
 
-pub fn Counter.is_holding(self) -> Bool { @held is not none }
+pub fn Counter.held_cycle(self) -> Cycle? { @held?.cycle }
 
 // A held record counts, since it's about to put the computer back in step.
-pub fn Counter.is_in_step(self) -> Bool { @is_holding() or @position is not :out_of_step(_) }
+pub fn Counter.is_in_step(self) -> Bool { @held is not none or @position is not :out_of_step(_) }
 
 // Takes the log's next record, and returns what can now be said about it and the one before.
 pub fn Counter.add(edit self, take entry: Record) -> List<Finding> {

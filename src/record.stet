@@ -1,8 +1,8 @@
 // One line of a log, such as `@1042 boot=3 mode=ASCENT pitch=1.25`.
 //
 // A computer that dies partway through a line leaves a stump, and whatever it writes next is joined
-// to that. The format is strict so that such a line is unreadable, and never a record with a wrong
-// value. That's why `@` and `#`, which begin a line, can't be anywhere else in one.
+// to that. The format is strict so that such a line is unreadable, rather than a record with a
+// wrong value. That's why `@` and `#`, which begin a line, can't be anywhere else in one.
 
 pub type Cycle = Int where it >= 0
 

@@ -18,7 +18,7 @@ expect parse("@7 x=1 x=1") fails :repeated_field
 expect parse("@7 x=\u{1b}[2J") fails :not_text
 expect parse(['@', '7', ' ', 'x', '=', 0xff]) fails :not_text
 
-test "a line that was cut short and then added to is never a record" {
+test "a line that was cut short isn't a record once a restart has added to it" {
   line = "@1042 boot=3 mode=ASCENT pitch=1.25"
   stump = line[..each(1..=line.size)]
   next = each("@0 boot=4 roll=0", "#rebooted", "Booting version 4.2", "\0\0\0")
