@@ -5,6 +5,16 @@
   `@1042 boot=3 mode=ASCENT pitch=1.25`, whose number is the bench's control cycle.
 - **Do two computers "agree" field by field, or as whole records?** As whole records, which blames
   less. If A is alone on one field and B on another, no two agree, and nobody is blamed.
+- **Does the whole bench restart during a watch?** If all three counts restart, nothing in the logs
+  shows that they restarted together, so the new cycles are reported as left out, and the run can't
+  pass. Each bench run needs its own logs and its own watcher. A run number in each record would
+  lift that.
+- **Can a computer's number be wrong without ever falling back?** A log's first record is taken to
+  have the bench's cycle, and so is a count that carries on after a reboot. If either is really the
+  computer's own count, the logs can't show it, and that computer may be named as the odd one out.
+- **Does a logger begin with a newline, or a single word, after a crash?** That would make a line
+  that was cut short look whole, and so like a wrong value. Only a checksum or an end mark in each
+  record could tell. A line that runs into a record, a comment or a sentence is caught.
 
 ## Rules that must always hold
 1. A log that's merely slow to flush is never accused of a wrong value.
@@ -14,3 +24,29 @@
 5. Every disagreement is saved with the cycles around it, and names the odd one out if there is one.
 6. A computer that drops out or reboots doesn't stop the other two from being compared, and it's
    compared again when it rejoins.
+
+## Other rules
+- A tolerance is absolute, includes its limit, and is exact for the decimals as they're written.
+  What isn't a number, such as `nan`, only matches the same text.
+- A field that only some of the records have is a difference.
+- A count that falls has restarted. The computer rejoins when its count jumps to beyond where it
+  stopped. If its own count has passed that point, the jump has to make up all that it fell.
+- A record that jumps ahead waits for the next one, or for `--patience`. If the count then goes on
+  as before, the number was corrupt and the record is left out. Two such records in a row are
+  believed, and the way back then looks like a restart.
+- If a log gives a cycle twice in a row, the first record counts.
+- A record that comes after its cycle's verdict is counted as late, and is never compared.
+- A log is waited for however far behind it is, so long as it keeps giving records that aren't late.
+- While one log is silent, verdicts come `--patience` late, so that it's compared as soon as it's
+  back. While two are, verdicts wait until one is back or the watcher is stopped.
+- A log has caught up once it has gone for `--patience` without lagging.
+- Logs are read from the top. Files that were rotated before the watcher started aren't read.
+- After a rename, the old file is read until the new one has something in it.
+- A line that's split by a rotation is left out. Lines that were emptied away before they were read,
+  or that were in a file that came and went unseen, show as absent cycles.
+- A log is read at most 8 MB ahead of the slowest, and the rest waits on the disk.
+- Disagreements with fewer than `--context` cycles between them share an incident, and each kind of
+  verdict is printed once for it.
+- Lines that are left out are reported the 1st time, the 10th, the 100th and so on.
+- If standard output is closed, the watcher finishes as it does at Ctrl-C. A second signal, or one
+  during `--once`, stops it before the end of the logs, with exit code 2.

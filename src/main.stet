@@ -1,4 +1,4 @@
-// onevote A B C --out FOLDER
+// onevote A B C --out FOLDER [--tolerance FIELD=AMOUNT]... [--once]
 //
 // Lines up three flight computers' logs by cycle, and says which one disagrees.
 import cli
