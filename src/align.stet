@@ -125,9 +125,5 @@ fn pop_if_at(edit queue: Deque<Record>, cycle: Cycle) -> Record? {
     identical(queue, old queue)
   }
 
-  if queue.first()?.cycle != cycle { return none }
-  spec before = queue.items()
-  first = queue.pop_front()
-  prove every i in 0..queue.size { queue.items()[i].cycle == before[i + 1].cycle }
-  first
+  if queue.first()?.cycle == cycle { queue.pop_front() } else { none }
 }
