@@ -57,11 +57,11 @@ and 3 if nothing disagreed but some cycle lacked a record or some line was left 
 ## What's proved, and what's tested
 Proved, for all records and any order of arrival:
 - Records are only compared if they have the same cycle number.
-- Cycles come up for a verdict in order, and none comes up twice. A record that came in time is
-  never lost on the way.
+- Cycles come up for a verdict in order, and none comes up twice. Lining records up loses none
+  that came in time.
 - A cycle waits for every log that hasn't reached it, unless that log is excused. A log is only
-  found silent once both the cycle's wait and its own silence have lasted `--patience`. That only a
-  silent or finished log is excused is tested.
+  found silent once both the cycle's wait and its own silence have lasted `--patience`. Measuring those
+  times, and excusing only a silent or finished log, are only tested.
 - A computer is blamed exactly when the other two agree and it differs from both. So it's never
   blamed in a cycle that any log lacks, and any difference gets `odd` or `disputed`. The arithmetic
   of "within the tolerance" is only tested.
