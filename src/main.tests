@@ -1,9 +1,10 @@
 // These tests run the real main on a simulated machine. The scripts in test/ use a real one.
+import file_details
 import sim
 import tasks
 import server/scenarios {
-  CommandResult, read_file, remove_file, run_command, set_disk_fault, start_command, wait,
-  write_file,
+  CommandResult, main_host, read_file, remove_file, run_command, set_disk_fault, start_command,
+  wait, write_file,
 }
 
 fn with_logs(a: Str, b: Str, c: Str, scene: fn()) {
@@ -53,6 +54,48 @@ test "a last line that's unfinished isn't a wrong value" with scenarios {
     result = replay()
     expect result.exit_code == 3 and result.stdout.contains("it was never finished")
     expect verdicts() == ["1 agreed", "2 agreed", "3 agreed absent=C"]
+  })
+}
+
+test "a run doesn't pass if it left a line out, even though every cycle agreed" with scenarios {
+  (line, total) = each(
+    ("@2 x=99", "records out of sequence"),
+    ("@4197 x=30", "records out of sequence"),
+    ("@3 x", "unreadable lines"),
+  )
+  with_logs(steady, steady.replace("@3", "{line}\n@3"), steady, () => {
+    result = replay()
+    expect verdicts() == ["1 agreed", "2 agreed", "3 agreed"]
+    expect result.exit_code == 3 and result.stdout.contains("B: {total} 1\n")
+  })
+}
+
+test "a reboot that loses no cycle is reported, and the run still passes" with scenarios {
+  with_logs(steady, steady, "@1 boot=1 x=10\n@2 boot=2 x=20\n@3 boot=2 x=30\n", () => {
+    result = replay()
+    expect result.exit_code == 0 and result.stdout.contains("C: reboots 1\n")
+  })
+}
+
+// A log of the cycles from 1 to `last`.
+fn long_log(last: Int) -> Text { List.filled_by(last, at => "@{at + 1} x=0\n").join("") }
+
+test "an incident has just as many cycles on each side as were asked for" with scenarios {
+  (options, context) = each(("", 5), ("--context 0", 0), ("--context 6", 6), ("--context 150", 150))
+  log = long_log(400)
+  with_logs(log, log, log.replace("@200 x=0", "@200 x=1"), () => {
+    expect replay(options).exit_code == 1
+    evidence = read_file("out/incident-00000200.txt") else ""
+    expect evidence.lines().filter(line => line.starts_with("  A")).map(line => copy line)
+      == List.filled_by(2 * context + 1, at => "  A  @{200 - context + at} x=0")
+  })
+}
+
+test "logs that take several reads are compared to the end" with scenarios {
+  log = long_log(30).replace("\n", " note={"-".repeat(5000)}\n")
+  with_logs(log, log.replace("@30 x=0", "@30 x=1"), log, () => {
+    expect replay().exit_code == 1
+    expect verdicts().size == 30 and verdicts().last() == "30 odd=B fields=x"
   })
 }
 
@@ -144,6 +187,53 @@ test "a log that's missing is waited for, and then joins" with scenarios {
       "C joined at cycle 4",
       "cycle 4: C is the odd one out (x), see incident-00000004.txt",
     ]
+  })
+}
+
+test "a watch stops if two logs become one file, before they can outvote the third" with scenarios {
+  with_logs(steady, steady, steady, () => {
+    process = start_command("a b c --out out")
+    wait(1s)
+    remove_file("b")
+    main_host().run_function(() => file_details.make_hard_link("a", "b") catch e { panic("{e}") })
+    write_file("a", "{steady}@4 x=99\n")
+    write_file("c", "{steady}@4 x=40\n")
+    expect process.wait_for_exit(1s) == 2
+    expect process.stderr() == "onevote: A and B have the same log\n"
+    expect verdicts() == ["1 agreed", "2 agreed", "3 agreed"]
+  })
+}
+
+test "a run that's stopped before the end of its logs doesn't pass" with scenarios {
+  // The first signal only ends a watch, so that takes two.
+  (options, signals) = each(("--once", 1), ("", 2))
+  log = long_log(30).replace("\n", " note={"-".repeat(5000)}\n")
+  with_logs(log, log, log, () => {
+    set_disk_fault(:stalled("c"), checks_next_run: false)
+    process = start_command("a b c --out out {options}")
+    wait(1s)
+    process.signal(:int)
+    if signals == 2 { process.signal(:term) }
+    set_disk_fault(:ok)
+    expect process.wait_for_exit(1s) == 2
+    expect process.stderr() == "onevote: stopped before the end of the logs\n"
+  })
+}
+
+test "a log is followed as it's replaced and emptied, and its torn line accuses nobody"
+    with scenarios {
+  with_logs(steady, "@1 x=10\n@2 x=2", steady, () => {
+    process = start_command("a b c --out out --lag 1m")
+    wait(1s)
+    remove_file("b")
+    write_file("b", "0\n@3 x=30\n")
+    for log in ["a", "c"] { write_file(log, "@4 x=40\n") }
+    wait(1s)
+    write_file("b", "@4 x=40\n")
+    wait(1s)
+    expect verdicts() == ["1 agreed", "2 agreed absent=B", "3 agreed", "4 agreed"]
+    expect process.stdout().contains("B's log was rotated\n")
+    expect process.stdout().contains("B's log was cut back, and is being read from the top\n")
   })
 }
 
