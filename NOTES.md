@@ -10,8 +10,12 @@
   pass. Each bench run needs its own logs and its own watcher. A run number in each record would
   lift that.
 - **Can a computer's number be wrong without ever falling back?** A log's first record is taken to
-  have the bench's cycle, and so is a count that carries on after a reboot. If either is really the
-  computer's own count, the logs can't show it, and that computer may be named as the odd one out.
+  have the bench's cycle, and so is a count that stands still or carries on after a reboot, and a
+  restarted one that has lost as many lines as it fell. If any of these is really the computer's own
+  count, the logs can't show it, and that computer may be named as the odd one out.
+- **Can a restarted count tick faster than the bench, or a logger write old records again?** Neither
+  is expected. `100, 0, 1, 2, 101` could be that, or a restarted count that lost some lines. It's
+  taken for the second, which blames nobody, so the computer is left out until its count jumps again.
 - **Does a logger begin with a newline, or a single word, after a crash?** That would make a line
   that was cut short look whole, and so like a wrong value. Only a checksum or an end mark in each
   record could tell. A line that runs into a record, a comment or a sentence is caught.
@@ -30,7 +34,8 @@
   What isn't a number, such as `nan`, only matches the same text.
 - A field that only some of the records have is a difference.
 - A count that falls has restarted. The computer rejoins when its count jumps to beyond where it
-  stopped. If its own count has passed that point, the jump has to make up all that it fell.
+  stopped, by at least a cycle for each record that it has logged since. If its own count has passed
+  that point, the jump also has to make up all that it fell.
 - A record that jumps ahead waits for the next one, or for `--patience`. If the count then goes on
   as before, the number was corrupt and the record is left out. Two such records in a row are
   believed, and the way back then looks like a restart.

@@ -18,6 +18,7 @@ type OwnCount {
   stopped_at: Cycle,  // the last of the bench's cycles that it logged
   latest: Cycle,      // in its own count
   behind: i128,       // The bench is at least this far ahead, since time hasn't gone back.
+  records: Int,       // how many it has logged since it stopped, each in a cycle of the bench's
 }
 
 pub type Finding = in_step(Record) | noticed(Notice)
@@ -105,21 +106,26 @@ fn Position.move_to(self, cycle: Cycle) -> Move {
   if cycle - latest == 1 { :next } else { :jump }
 }
 
-// A computer picks up the bench's cycle by a jump to beyond where it stopped. Once its own count is
-// past that point, a few lost lines look the same, so the jump has to make up all that it's behind.
+// A computer picks up the bench's cycle by a jump to beyond where it stopped. A few lost lines can
+// look the same, so it has to land as far beyond as the bench has surely gone meanwhile. And once
+// its own count is past that point, the jump has to make up all that it's behind.
 fn OwnCount.rejoins_at(self, cycle: Cycle) -> Bool {
   jump = cycle - @latest
-  jump > 1 and cycle > @stopped_at and (@latest <= @stopped_at or jump >= @behind)
+  jump > 1
+    and cycle > @stopped_at
+    and cycle - @stopped_at >= @records
+    and (@latest <= @stopped_at or jump >= @behind)
 }
 
 fn Position.count_alone(edit self, cycle: Cycle) {
   var own = match self {
     :unknown => panic("a first record is taken to be in step")
-    :in_step(latest) => OwnCount { stopped_at: latest, latest, behind: 0 }
+    :in_step(latest) => OwnCount { stopped_at: latest, latest, behind: 0, records: 0 }
     :out_of_step(own_count) => own_count
   }
 
   if cycle < own.latest { own.behind += i128(own.latest) + 1 - cycle }
   own.latest = cycle
+  own.records += 1
   self = :out_of_step(own)
 }
