@@ -2,6 +2,8 @@
 //
 // A computer that reboots may count from 0 until it picks up the bench's cycle again. Its "cycle 7"
 // is then not the others' cycle 7, and still isn't if it counts past the point where it stopped.
+part proofs/counter
+
 import ./events { Notice }
 import ./record { Cycle, Record }
 
@@ -11,6 +13,7 @@ pub type Counter {
   // A record that jumped ahead. It's held until the next one shows that its number wasn't corrupt.
   held: Record? = none,
 }
+  claim if @held is some(suspect) { @position.allows_jump_to(suspect.cycle) }
 
 type Position = unknown | in_step(Cycle) | out_of_step(OwnCount)
 
@@ -25,6 +28,20 @@ pub type Finding = in_step(Record) | noticed(Notice)
 
 type Move = next | jump | repeat | fall | own_count
 
+// A count that has restarted has to land on a cycle that the bench could really be at.
+spec fn Position.allows_jump_to(self, cycle: Int) -> Bool {
+  match self {
+    :unknown => false
+    :in_step(latest) => cycle > latest + 1
+    :out_of_step(own) =>
+      cycle > own.latest + 1 and cycle > own.stopped_at and cycle >= own.stopped_at + own.records
+  }
+}
+
+spec fn passes_on(findings: [Finding], entry: Record) -> Bool {
+  any finding in findings { finding is :in_step(passed) and identical(passed, entry) }
+}
+
 pub fn Counter.new() -> Counter { Counter {} }
 
 pub fn Counter.held_cycle(self) -> Cycle? { @held?.cycle }
@@ -34,6 +51,51 @@ pub fn Counter.is_in_step(self) -> Bool { @held is not none or @position is not 
 
 // Takes the log's next record, and returns what can now be said about it and the one before.
 pub fn Counter.add(edit self, take entry: Record) -> List<Finding> {
+  // A record is only passed on if it was held, or is the log's first, or has the next cycle after
+  // one that was passed on.
+  claim every finding in result {
+    if finding is :in_step(passed) {
+      identical(old @held, some(passed))
+        or (identical(passed, old entry)
+          and (old @position is :unknown
+            or (old @position is :in_step(latest) and passed.cycle == latest + 1)
+            or (old @held is some(suspect) and passed.cycle == suspect.cycle + 1)))
+    }
+  }
+
+  // Nothing else can become the held record, and so be passed on later.
+  claim @held is none or identical(@held, some(old entry))
+
+  // A count that falls is off the bench's. Only the release of a held record ends that.
+  claim if old @held is none
+      and (old @position).latest() is some(latest)
+      and (old entry).cycle < latest {
+    @position is :out_of_step(_) and @held is none
+  }
+
+  claim if old @held is none and old @position is :out_of_step(before) {
+    @position is :out_of_step(own) and own.stopped_at == before.stopped_at
+  }
+
+  // A held record is only dropped if the next one, from the same boot, lands in the gap before it.
+  // Any other fall from it is a restart.
+  claim if old @held is some(suspect) and (old @position).latest() is some(latest) {
+    if (old entry).boot == suspect.boot and latest < (old entry).cycle < suspect.cycle {
+      result.has(:noticed(:misnumbered(suspect.cycle)))
+        and not passes_on(result, suspect)
+        and (@position is :out_of_step(_)) == (old @position is :out_of_step(_))
+    } else {
+      passes_on(result, suspect)
+        and (@position is :out_of_step(_)) == ((old entry).cycle < suspect.cycle)
+    }
+  }
+
+  // No record is left out without a notice.
+  claim passes_on(result, old entry)
+    or @held is not none
+    or result.has(:noticed(:repeated((old entry).cycle)))
+    or result.has(:noticed(:out_of_step((old entry).cycle)))
+
   var found = List<Finding>()
   if @held is some(suspect) and @is_contradicted(suspect, entry) {
     found.push(:noticed(:misnumbered(suspect.cycle)))
@@ -70,6 +132,9 @@ pub fn Counter.add(edit self, take entry: Record) -> List<Finding> {
 
 // Believes the held record, if there is one, and returns it. Call this when no other is coming.
 pub fn Counter.release(edit self) -> Record? {
+  claim identical(result, old @held) and @held is none
+  claim @position == if result is some(entry) { :in_step(entry.cycle) } else { old @position }
+
   entry = try @held.take()
   @position = :in_step(entry.cycle)
   entry

@@ -1,0 +1,47 @@
+// What a Counter does with a whole reboot. Nothing calls these, but they're proved for all inputs.
+part of counter
+
+// The count starts again from 0 and rises, for however long. It may lose lines, but fewer in all
+// than it fell.
+spec fn is_restarted_count(records: [Record], stopped_at: Int) -> Bool {
+  records.size > 0
+    and records[0].cycle == 0
+    and (every at in 1..records.size { records[at - 1].cycle < records[at].cycle })
+    and (every at in 0..records.size { records[at].cycle - at < stopped_at })
+}
+
+// None of a restarted count's records is passed on, or even held. Once the computer picks up the
+// bench's cycle, which has moved on meanwhile, its records are passed on again from the first.
+pub fn survives_a_reboot(
+  take counter: Counter,
+  stopped_at: Cycle,
+  own_count: [Record],
+  back: Record,
+  next: Record,
+) -> Bool {
+  proved require counter.position == :in_step(stopped_at) and counter.held is none
+  proved require is_restarted_count(own_count, stopped_at)
+  proved require back.cycle > stopped_at + own_count[own_count.size - 1].cycle + 1
+  proved require next.cycle > back.cycle
+  claim result
+
+  for at, entry in own_count {
+    invariant counter.held is none
+    invariant if at == 0 {
+      counter.position == :in_step(stopped_at)
+    } else {
+      counter.position is :out_of_step(own)
+        and own.stopped_at == stopped_at
+        and own.latest == own_count[at - 1].cycle
+        and own.behind == stopped_at + 1
+        and own.records == at
+        and own.latest >= at - 1
+    }
+
+    if counter.add(entry).any(finding => finding is :in_step(_)) { return false }
+    if counter.held is not none { return false }
+  }
+
+  _ = counter.add(back)
+  counter.add(next).any(finding => finding is :in_step(entry) and entry.cycle == back.cycle)
+}
