@@ -23,6 +23,7 @@ pub table Damage | reason: Str {
 }
 
 const line_starts = ascii_set("@#")
+const plain_ascii = ascii_set_where(byte => byte is ' '..='~')
 
 // Reads a whole line, without its ending. Returns none for a blank line or a comment.
 pub fn parse(line: [u8]) -> Record? {
@@ -30,7 +31,7 @@ pub fn parse(line: [u8]) -> Record? {
   if trimmed.is_empty() or trimmed.starts_with("#") { return none }
 
   text = trimmed.utf8() else fail Damage.not_text
-  if text.chars.any(char => char != '\t' and char.is_unsafe_to_print()) { fail Damage.not_text }
+  if not is_printable(text) { fail Damage.not_text }
   body = text.strip_prefix("@") else fail Damage.no_cycle
   if body.find_in(line_starts) is not none { fail Damage.joined }
 
@@ -46,6 +47,12 @@ pub fn parse(line: [u8]) -> Record? {
 
   boot = fields.swap_remove("boot")
   Record { cycle, boot, fields, line: text }
+}
+
+// Most lines are plain ASCII, which is much quicker to check.
+fn is_printable(text: Str) -> Bool {
+  text.bytes.skip(0, plain_ascii) == text.size
+    or text.chars.all(char => char == '\t' or not char.is_unsafe_to_print())
 }
 
 fn parse_cycle(digits: Str) -> Cycle? { Cycle.of(try digits.parse_digits(10)) }

@@ -16,6 +16,9 @@ expect parse("@7 =1") fails :bad_field
 expect parse("@7 x=1y=2") fails :bad_field
 expect parse("@7 x=1 x=1") fails :repeated_field
 expect parse("@7 x=\u{1b}[2J") fails :not_text
+expect parse("@7 x=\u{7f}") fails :not_text
+expect parse("@7 x=\u{9b}2J") fails :not_text
+expect parse("@7 x=20°C")?.cycle == 7
 expect parse(['@', '7', ' ', 'x', '=', 0xff]) fails :not_text
 
 test "a line that was cut short isn't a record once a restart has added to it" {

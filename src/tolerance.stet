@@ -1,56 +1,142 @@
 // Whether two measured values are close enough. The answer is exact for the decimals as they're
 // written, so 1.1 is within 0.1 of 1.0, though it wouldn't be in floating point.
+part proofs/tolerance
+
 import big { Integer, Nat }
-import decimal
+import decimal { Written }
 
 // This is beyond any float, even one of 128 bits, and keeps a corrupt value such as 1e999999999
 // from filling memory. Anything larger or finer isn't a number.
 const max_digits = 5000
 
-pub type Tolerance { pub readonly text: Text, exact: Number, rough: F64 }
+// How many of a tolerance's digits the quick comparison keeps. That leaves an Int room for values
+// some 1e13 times as large.
+const rough_digits = 5
+
+pub type Tolerance {
+  pub readonly text: Text,
+  exact: Number,
+  grid: Scale,  // The quick comparison drops the digits below this place.
+  rough: Rough,
+}
+  claim value_of(@text) == @exact.value() and is_near(@exact.value(), @rough, @grid)
 
 // The value is `units` times ten to the power of `scale`.
 type Number { units: Integer, scale: Scale }
 type Scale = Int where -max_digits <= it <= max_digits
 
+const max_rough = 1_000_000_000_000_000_000
+type Rough = Int where -max_rough < it < max_rough
+
+// The number that a text spells, as a count of the finest unit that there is, 1e-5000.
+spec fn value_of(text: Str) -> Int? {
+  written = try decimal.split(text)
+  digits = written.whole.bytes + written.fraction.bytes
+  scale = written.exponent - written.fraction.size
+  if digits.size > max_digits or not -max_digits <= scale <= max_digits { return none }
+  magnitude = value_of_digits(digits, 10) * unit(scale)
+  if written.is_negative { -magnitude } else { magnitude }
+}
+
+// Ten to the power of `scale`, as such a count.
+spec fn unit(scale: Int) -> Int {
+  claim result > 0
+
+  big.power(10, scale + max_digits)
+}
+
+pub spec fn is_within(tolerance: Str, first: Str, second: Str) -> Bool {
+  value_of(tolerance) is some(limit)
+    and value_of(first) is some(x)
+    and value_of(second) is some(y)
+    and -limit <= x - y <= limit
+}
+
 // Returns none unless `text` is a number that isn't negative.
 pub fn Tolerance.read(text: Str) -> Tolerance? {
+  claim if result is some(tolerance) { tolerance.text == text }
+
   exact = try Number.read(text)
   if exact.units.negative { return none }
-  Tolerance { text, exact, rough: try text.to_float() }
+  size = exact.units.magnitude.decimal().size
+  grid = (exact.scale + size - rough_digits).clamp(-max_digits, max_digits)
+  Tolerance { text, exact, grid, rough: try read_roughly(text, grid) }
 }
 
 // Returns true if both are numbers, and they differ by no more than this tolerance.
 pub fn Tolerance.covers(self, first: Str, second: Str) -> Bool {
+  claim result == is_within(@text, first, second)
+
   @covers_clearly(first, second) else @covers_exactly(first, second)
 }
 
-// Floats are much faster. This returns none if their rounding could have changed the answer.
+// Ints are much faster. This returns none if the digits that were dropped could change the answer.
 fn Tolerance.covers_clearly(self, first: Str, second: Str) -> Bool? {
-  x = try ordinary_float(first)
-  y = try ordinary_float(second)
+  claim if result is some(answer) { answer == is_within(@text, first, second) }
+
+  x = try read_roughly(first, @grid)
+  y = try read_roughly(second, @grid)
   distance = (x - y).abs()
-  doubt = (x.abs() + y.abs() + @rough) * 1e-14
-  if distance + doubt < @rough { return true }
-  if distance - doubt > @rough { return false }
+  doubt = 3  // Each of the three numbers is off by less than 1.
+  proof gap_decides(self, value_of(first) else 0, value_of(second) else 0, x, y)
+  if distance + doubt <= @rough { return true }
+  if distance - doubt >= @rough { return false }
   none
 }
 
-// Returns none near the ends of a float's range, where it can overflow or lose digits.
-fn ordinary_float(text: Str) -> F64? {
-  if text.size > max_digits / 2 { return none }
-  value = try text.to_float()
-  if 1e-100 < value.abs() < 1e100 { value } else { none }
+// Drops a number's digits below the grid's place. Returns none if what's left is too large.
+fn read_roughly(text: Str, grid: Scale) -> Rough? {
+  claim if result is some(units) {
+    value_of(text) is some(value) and is_near(value, units, grid)
+  }
+
+  written = try decimal.split(text)
+  size = written.whole.size + written.fraction.size
+  scale = try Scale.of(written.scale())
+  if size > max_digits { return none }
+
+  spec digits = written.whole.bytes + written.fraction.bytes
+  kept = (size + scale - grid).clamp(0, size)
+  var units: Rough = 0
+  for at in 0..kept {
+    invariant units == value_of_digits(digits[..at], 10)
+
+    units = try append_digit(units, digit_at(written, at))
+  }
+
+  for zeros in 0..scale - grid {
+    invariant units == value_of_digits(digits[..kept], 10) * big.power(10, zeros)
+
+    units = try append_digit(units, 0)
+  }
+
+  proof dropped_digits_are_small(digits, scale, grid, kept, units)
+  if written.is_negative { -units } else { units }
+}
+
+fn digit_at(written: Written, at: Size) -> Int {
+  before_point = written.whole.size
+  Int(if at < before_point { written.whole[at] } else { written.fraction[at - before_point] }) - '0'
+}
+
+fn append_digit(units: Rough, digit: Int) -> Rough? {
+  if units >= max_rough / 10 { none } else { units * 10 + digit }
 }
 
 fn Tolerance.covers_exactly(self, first: Str, second: Str) -> Bool {
+  claim result == is_within(@text, first, second)
+
   x = Number.read(first) else return false
   y = Number.read(second) else return false
   scale = min(min(x.scale, y.scale), @exact.scale)
-  x.units_at(scale).sub(y.units_at(scale)).abs().compare(@exact.units_at(scale)) <= 0
+  (x_units, y_units, limit) = (x.units_at(scale), y.units_at(scale), @exact.units_at(scale))
+  proof units_decide(limit.value(), x_units.value(), y_units.value(), unit(scale))
+  x_units.sub(y_units).abs().compare(limit) <= 0
 }
 
 fn Number.read(text: Str) -> Number? {
+  claim result?.value() == value_of(text)
+
   written = try decimal.split(text)
   magnitude = try Nat.parse_decimal(written.digits(), max_digits)
   Number {
@@ -61,6 +147,8 @@ fn Number.read(text: Str) -> Number? {
 
 fn Number.units_at(self, scale: Scale) -> Integer {
   require scale <= @scale
+  claim result.value() * unit(scale) == @value()
 
+  proof big.exponents_add(10, @scale - scale, scale + max_digits)
   @units.mul(Integer.from_int(10).pow(@scale - scale))
 }

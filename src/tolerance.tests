@@ -16,6 +16,15 @@ test "what isn't a number is close to nothing" {
   expect not within("1e9", word, "1") and not within("1e9", "1", word)
 }
 
+test "a tolerance may be of any size, and have any number of digits" {
+  amount = each("1e-5000", "1e5000", "0.000", "0.00500000000000000000000", "9".repeat(5000))
+  expect within(amount, "0", amount) and within(amount, "-{amount}", "0")
+}
+
+test "a number has at most 5,000 digits" {
+  expect within("1", "0", "0.{"1".repeat(4999)}") and not within("1", "0", "0.{"1".repeat(5000)}")
+}
+
 type Small = Int where -3 <= it <= 3
 type Exponent = Int where -330 <= it <= 280
 

@@ -2,7 +2,7 @@
 import ./align { Row }
 import ./computer { Computer }
 import ./record { Record }
-import ./tolerance { Tolerance }
+import ./tolerance { Tolerance, is_within }
 
 // How fields are compared. A field that's named in neither has to be the same, letter for letter.
 pub data Standard { tolerances: Map<Text, Tolerance> = Map(), ignored: Set<Text> = Set() }
@@ -57,8 +57,8 @@ spec fn are_alike(first: Record, second: Record, standard: Standard) -> Bool {
   every name: Text {
     standard.ignored.has(name) or match (first.fields.get(name), second.fields.get(name)) {
       (none, none) => true
-      (some(x), some(y)) =>
-        x == y or (standard.tolerances.get(name) is some(tolerance) and tolerance.covers(x, y))
+      (some(x), some(y)) => x == y
+        or (standard.tolerances.get(name) is some(tolerance) and is_within(tolerance.text, x, y))
       else => false
     }
   }
