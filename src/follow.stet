@@ -9,8 +9,18 @@ const chunk_size = 64 << 10
 const min_tail = 4096
 const zero_bytes = ascii_set("\0")
 
+// One line of a log, with the newline that shows that its writer finished it.
+pub type Line { bytes: [u8] }
+  claim @bytes.size > 0 and @bytes.find('\n') == @bytes.size - 1
+
+pub fn Line.text(self) -> [u8] {
+  claim result + ['\n'] == @bytes
+
+  @bytes[..@bytes.size - 1]
+}
+
 pub type Piece =
-  | line([u8])
+  | line(Line)
   | stump  // A line was left unfinished. Its last value may be cut short, so it's never passed on.
   | rotated
   | truncated
@@ -27,6 +37,8 @@ pub type Follower {
   unfinished: Int = 0,  // how many of those are a line that has yet to end
   is_new_file: Bool = false,
 }
+  claim 0 <= @unfinished <= @tail.size <= @at
+  claim not @tail[@tail.size - @unfinished..].has('\n')
 
 type LogFile { file: io.File, identity: io.Stat }
 
@@ -52,6 +64,14 @@ pub fn Follower.shares_a_file_with(self, other: Follower) -> Bool {
 
 // Reads a chunk, and passes on the lines that it completes. Returns true if there may be more.
 pub fn Follower.read(edit self, handle: fn(Piece)) -> Bool {
+  // Each line comes whole from a single read, so it's never pieced together from two files, or from
+  // before and after a file was emptied.
+  claim before Follower.take_lines(_, bytes, _) {
+    last io.File.read_at(_, _, into) returned size and size <= into.size and bytes == into[..size]
+  }
+
+  claim Follower.take_lines.calls.size <= 1
+
   if @files.is_empty() { return false }
 
   // This is asked before the read, so that the read sees the last of what went to the old file.
@@ -87,20 +107,55 @@ fn Follower.has_writer_moved_on(self) -> Bool {
   false
 }
 
-// `bytes` begins with the tail.
 fn Follower.take_lines(edit self, bytes: [u8], handle: fn(Piece)) {
+  proved require @tail.is_prefix_of(bytes)
+  spec first = old @tail.size - old @unfinished
+
+  // Each newline that's new ends one line, which begins where the one before it ended.
+  claim pass_on.calls.size == bytes[first..].count_of('\n')
+  claim before pass_on(from, start, end, _) {
+    from == bytes
+      and first <= start < end <= bytes.size
+      and pass_on.calls.size == bytes[first..start].count_of('\n')
+      and is_line_start(bytes, first, start)
+  }
+
+  // What follows the last one is held back.
+  claim @tail == bytes[bytes.size - @tail.size..]
+  claim @at == old @at + bytes.size - old @tail.size
+  claim bytes.size - @unfinished >= first and is_line_start(bytes, first, bytes.size - @unfinished)
+
   var start = @tail.size - @unfinished
   loop {
+    invariant first <= start <= bytes.size and is_line_start(bytes, first, start)
+    invariant pass_on.calls.size == bytes[first..start].count_of('\n')
+
     // If a log is emptied under a writer that doesn't append, the system fills the gap with zeros.
     start = bytes.skip(start, zero_bytes)
     length = bytes[start..].find('\n') else break
-    handle(:line(bytes[start..start + length]))
+    pass_on(bytes, start, start + length + 1, handle)
     start += length + 1
   }
 
   @at += bytes.size - @tail.size
   @unfinished = bytes.size - start
   @tail = copy bytes.last_items(max(min_tail, @unfinished))
+}
+
+// Nothing but zeros lies between `at` and the last newline before it, or else `first`.
+spec fn is_line_start(bytes: [u8], first: Int, at: Int) -> Bool {
+  require 0 <= first <= at <= bytes.size
+  decreases at
+
+  at == first
+    or bytes[at - 1] == '\n'
+    or (bytes[at - 1] == 0 and is_line_start(bytes, first, at - 1))
+}
+
+fn pass_on(bytes: [u8], start: Size, end: Size, handle: fn(Piece)) {
+  proved require start < end <= bytes.size and bytes[start..end].find('\n') == end - start - 1
+
+  handle(:line(Line { bytes: bytes[start..end] }))
 }
 
 // Gives up on the rest of an unfinished line.

@@ -15,7 +15,7 @@ fn Follower.news(edit self) -> Text {
 }
 
 table describe(piece: Piece) -> Text {
-  :line(line) => line.utf8_lossy()
+  :line(line) => line.text().utf8_lossy()
   :stump      => "(stump)"
   :rotated    => "(rotated)"
   :truncated  => "(truncated)"
@@ -88,4 +88,49 @@ test "a line may be longer than any chunk" {
   expect follower.news() == ""
   append("log", "\ntwo\n")
   expect follower.news() == "{long} two "
+}
+
+type Step = flush(Few) | look | read | rename | remove | empty_out
+type Few = Int where 1 <= it <= 30
+
+// The writer flushes and rotates at any byte, even partway through a line.
+test "however a log is flushed and rotated, only whole records come out of it" (steps: List<Step>) {
+  records = List.filled_by(3 * steps.size + 1, at => "@{1000 + at} x={1000 + at}")
+  text = records.join("\n") + "\n"
+  var follower = following(""), written = 0, seen = List<Text>()
+
+  // These are the file that's being written, and the whole lines of those before it.
+  var current = "", owed = List<Text>()
+  for step in steps + [:read] {
+    match step {
+      :flush(size) => {
+        append("log", text[written..written + size])
+        current.add(text[written..written + size])
+        written += size
+      }
+      :look => follower.look()
+      :read => {
+        follower.look()
+        while follower.read(piece => if piece is :line(_) { seen.push(describe(piece)) }) {}
+      }
+      :rename | :remove => {
+        follower.look()
+        if step is :rename { io.rename("log", "log.1") } else { io.remove("log") }
+        append("log", "")
+        owed.append(whole_records(replace(edit current, "")))
+      }
+      :empty_out => {
+        empty_out("log")
+        owed.append(whole_records(replace(edit current, "")).filter(line => seen.has(line)))
+      }
+    }
+  }
+
+  // The second half of a line that was split may come out too, but it can't be read as a record.
+  expect seen.filter(line => line.starts_with("@")) == owed + whole_records(current)
+}
+
+fn whole_records(file: Str) -> List<Text> {
+  parts = file.split('\n').map(part => copy part)
+  parts[..parts.size - 1].filter(part => part.starts_with("@"))
 }

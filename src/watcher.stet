@@ -118,7 +118,7 @@ fn Watcher.read(edit self, computer: Computer, is_finishing: Bool) {
 
 fn deliver(edit to: Bench, computer: Computer, piece: Piece) {
   match piece {
-    :line(line) => to.add_line(computer, line)
+    :line(line) => to.add_line(computer, line.text())
     :stump => to.notice(computer, :unreadable(:unfinished))
     :rotated => to.notice(computer, :rotated)
     :truncated => to.notice(computer, :truncated)
