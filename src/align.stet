@@ -38,7 +38,7 @@ spec fn is_after(records: [Record], last: Cycle?) -> Bool {
   }
 }
 
-spec fn Aligner.waiting(self, computer: Computer) -> [Record] { @queues[Int(computer)].items() }
+pub spec fn Aligner.waiting(self, computer: Computer) -> [Record] { @queues[Int(computer)].items() }
 
 pub fn Aligner.new() -> Aligner { Aligner {} }
 

@@ -1,9 +1,11 @@
 // Takes the three logs' lines as they come, and gives each cycle its verdict. It uses no files and
 // is told the time. Each turn is `begin_turn`, then what was read from the logs, then `advance`.
+part proofs/bench
+
 import ./align { Aligner, Row }
 import ./computer { Computer }
-import ./counter { Counter }
-import ./events { Event, Notice }
+import ./counter { Counter, passes_on }
+import ./events { Event, Notice, are_in_order, are_voted_on }
 import ./pulse { Pulse, Timing }
 import ./record { Cycle, Record }
 import ./vote { Standard }
@@ -22,6 +24,9 @@ pub type Bench {
   aligner: Aligner,
   lanes: [Lane; 3],
 }
+  claim every lane in @lanes {
+    if lane.pulse.is_silent { lane.pulse.is_quiet(@now, @timing) }
+  }
 
 // What's known about one computer.
 type Lane {
@@ -51,6 +56,8 @@ pub fn Bench.new(
 
 // Take `now` before reading, so that a log is never found silent for a time that it wasn't read.
 pub fn Bench.begin_turn(edit self, now: MonotonicTime) {
+  require now >= @now
+
   @now = now
   for edit lane in @lanes { lane.is_read_out = false }
 }
@@ -65,6 +72,25 @@ pub fn Bench.wants_lines(self, computer: Computer) -> Bool {
 fn Bench.is_full(self, computer: Computer) -> Bool { @lane(computer).waiting_bytes > @read_ahead }
 
 pub fn Bench.add_line(edit self, computer: Computer, line: [u8]) {
+  // A line goes through its own computer's counter, and only what that passes on is lined up.
+  claim before Counter.add(counter, entry) {
+    identical(counter, (old self).lane(computer).counter)
+      and last record.parse(text) returned some(parsed)
+      and text == line
+      and identical(entry, parsed)
+  }
+
+  claim before Aligner.add(_, giver, entry) {
+    giver == computer and last Counter.add returned findings and passes_on(findings, entry)
+  }
+
+  // A log isn't quiet if it has just given a record that's waiting to be compared.
+  claim if record.parse(line) returns some(entry)
+      and @aligner.waiting(computer).last()?.cycle == entry.cycle
+      and @timing.patience > 0s {
+    not @lane(computer).pulse.is_quiet(@now, @timing)
+  }
+
   parsed = record.parse(line) catch damage { return @notice(computer, :unreadable(damage)) }
   latest = parsed else return
   cycle = latest.cycle
@@ -83,6 +109,10 @@ pub fn Bench.add_line(edit self, computer: Computer, line: [u8]) {
 }
 
 fn Bench.release_held(edit self, computer: Computer) {
+  claim before Aligner.add(_, giver, entry) {
+    giver == computer and last Counter.release returned some(held) and identical(entry, held)
+  }
+
   if @lane(computer).counter.release() is some(entry) { @add_record(computer, entry) }
 }
 
@@ -118,24 +148,100 @@ pub fn Bench.end_log(edit self, computer: Computer) {
 
 pub fn Bench.have_all_logs_ended(self) -> Bool { @lanes.all(lane => lane.has_ended) }
 
+// The latest cycle that has had its verdict.
+pub spec fn Bench.last_judged(self) -> Cycle? { @aligner.last }
+
+// Either no more of the log will be read, or this turn has reached its end, and it has given no
+// record for as long as the patience.
+spec fn Bench.has_stopped(self, computer: Computer) -> Bool {
+  lane = @lanes[Int(computer)]
+  lane.has_ended or (lane.is_read_out and lane.pulse.is_quiet(@now, @timing))
+}
+
+// A computer is only absent from a row if its log has gone past that cycle, or has stopped.
+spec fn Bench.waits_for_slow_logs(self, found: [Event]) -> Bool {
+  every event in found {
+    every computer: Computer {
+      if event is :judged(row, _) and row.record(computer) is none {
+        @has_stopped(computer)
+          or (@aligner.waiting(computer).last() is some(latest) and latest.cycle > row.cycle)
+      }
+    }
+  }
+}
+
+// Each record that was waiting has been judged, under its own computer, or is still waiting.
+spec fn Bench.loses_no_record(self, before: Bench, found: [Event]) -> Bool {
+  every computer: Computer {
+    identical(
+      before.aligner.waiting(computer),
+      records_of(found, computer) + @aligner.waiting(computer),
+    )
+  }
+}
+
+spec fn records_of(found: [Event], computer: Computer) -> [Record] {
+  found.flat_map(event => {
+    if event is :judged(row, _) and row.record(computer) is some(entry) { [entry] } else { [] }
+  })
+}
+
 // Judges every cycle that's ready.
 pub fn Bench.advance(edit self) -> List<Event> {
+  claim are_in_order(result, old @last_judged(), @last_judged())
+  claim are_voted_on(result, @standard)
+  claim (old self).waits_for_slow_logs(result)
+  claim @loses_no_record(old self, result)
+
+  // Records are only left waiting for a log that has yet to end.
+  claim if any computer: Computer { not @aligner.waiting(computer).is_empty() } {
+    any computer: Computer {
+      @aligner.waiting(computer).is_empty() and not @lane(computer).has_ended
+    }
+  }
+
   var found = List<Event>()
   loop {
-    @check_pulses()
-    @release_notices(edit found)
-    row = @aligner.next_row(@excused()) else return found
-    for computer in Computer.all {
-      if @follow(computer, row) is some(notice) { found.push(:noticed(computer, notice)) }
+    invariant are_in_order(found, old @last_judged(), @last_judged())
+    invariant are_voted_on(found, @standard)
+    invariant (old self).waits_for_slow_logs(found) and @loses_no_record(old self, found)
+    invariant every computer: Computer {
+      @has_stopped(computer) == (old self).has_stopped(computer)
     }
 
+    @check_pulses()
+    spec earlier = found
+    @release_notices(edit found)
+    proof notices_hold_no_records(earlier, found)
+    row = @aligner.next_row(@excused()) else return found
+    spec before_row = found
+    @follow_all(row, edit found)
+    proof notices_hold_no_records(before_row, found)
     verdict = vote.judge(row, @standard)
+    proof row_adds_its_records(found, row, verdict)
     found.push(:judged(row, verdict))
+  }
+}
+
+fn Bench.follow_all(edit self, row: Row, edit found: List<Event>) {
+  claim @keeps_its_place(old self)
+  claim only_adds_notices(old found, found)
+
+  for computer in Computer.all {
+    if @follow(computer, row) is some(notice) { found.push(:noticed(computer, notice)) }
   }
 }
 
 // The logs that the next cycle doesn't have to wait for.
 fn Bench.excused(self) -> List<Computer> {
+  claim every computer: Computer {
+    if result.has(computer) { @has_stopped(computer) }
+  }
+
+  claim every computer: Computer {
+    if @lane(computer).has_ended { result.has(computer) }
+  }
+
   Computer.all.filter(computer => @lane(computer).has_ended or @can_go_on_without(computer))
 }
 
@@ -158,6 +264,8 @@ fn Bench.waited_for(self, computer: Computer) -> Duration? {
 }
 
 fn Bench.check_pulses(edit self) {
+  claim @keeps_its_place(old self)
+
   for computer in Computer.all {
     if not @lane(computer).is_read_out { continue }
     waited = @waited_for(computer)
@@ -174,6 +282,9 @@ fn Bench.check_pulses(edit self) {
 }
 
 fn Bench.release_notices(edit self, edit found: List<Event>) {
+  claim @keeps_its_place(old self)
+  claim only_adds_notices(old found, found)
+
   last = @aligner.last
   for computer in Computer.all {
     edit lane = @lane(computer)
@@ -192,6 +303,8 @@ fn WaitingNotice.is_due(self, last: Cycle?) -> Bool {
 
 // Notes whether the computer is in this row, and returns a notice if that's a change.
 fn Bench.follow(edit self, computer: Computer, row: Row) -> Notice? {
+  claim @keeps_its_place(old self)
+
   has_more = not @aligner.queue(computer).is_empty()
   edit lane = @lane(computer)
   was_absent = replace(edit lane.is_absent, row.record(computer) is none)

@@ -38,7 +38,7 @@ spec fn Position.allows_jump_to(self, cycle: Int) -> Bool {
   }
 }
 
-spec fn passes_on(findings: [Finding], entry: Record) -> Bool {
+pub spec fn passes_on(findings: [Finding], entry: Record) -> Bool {
   any finding in findings { finding is :in_step(passed) and identical(passed, entry) }
 }
 

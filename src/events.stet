@@ -2,9 +2,31 @@
 import ./align { Row }
 import ./computer { Computer }
 import ./record { Cycle, Damage }
-import ./vote { Verdict }
+import ./vote { Standard, Verdict }
 
 pub type Event = judged(Row, Verdict) | noticed(Computer, Notice)
+
+// The cycles that are judged rise, from after `previous` up to `latest`, so none is judged twice.
+pub spec fn are_in_order(events: [Event], previous: Cycle?, latest: Cycle?) -> Bool {
+  (if previous is some(cycle) { not is_after(cycle, latest) }) and every at, event in events {
+    if event is :judged(row, _) {
+      is_after(row.cycle, previous) and not is_after(row.cycle, latest) and every before in 0..at {
+        if events[before] is :judged(earlier, _) { earlier.cycle < row.cycle }
+      }
+    }
+  }
+}
+
+// Each verdict is the vote on its own row.
+pub spec fn are_voted_on(events: [Event], standard: Standard) -> Bool {
+  every event in events {
+    if event is :judged(row, verdict) { verdict == vote.judge(row, standard) }
+  }
+}
+
+pub spec fn is_after(cycle: Int, previous: Cycle?) -> Bool {
+  if previous is some(before) { before < cycle } else { true }
+}
 
 // Something that happened to one computer or its log. None of these is an accusation.
 pub type Notice =
