@@ -1,9 +1,10 @@
 import ./record { Cycle }
+import ./verdicts { VerdictLine }
 
-// Text that's ready to be written.
+// What's ready to be written.
 pub data Pages {
   messages: Text = "",                 // for whoever is watching
-  verdicts: Text = "",                 // a line for each cycle
+  verdicts: List<VerdictLine> = [],    // a line for each cycle
   evidence: Map<Cycle, Text> = Map(),  // what to add to each incident's file, by its first cycle
 }
 

@@ -1,10 +1,11 @@
 // Words the bench's events, and adds them up.
 import ./align { Row }
 import ./computer { Computer }
-import ./events { Event, Notice }
+import ./events { Event, Notice, are_in_order }
 import ./incidents { Recorder }
 import ./pages { Pages }
 import ./record { Cycle }
+import ./verdicts { VerdictLine, carries_on }
 import ./vote { Standard, Verdict }
 
 pub table Outcome | exit_code: u8 {
@@ -17,7 +18,7 @@ pub type Report {
   standard: Standard,
   recorder: Recorder,
   first: Cycle? = none,
-  last: Cycle? = none,
+  pub readonly last: Cycle? = none,
   agreed: Int = 0,
   disputed: Int = 0,
   totals: [Totals; 3] = [Totals {}; 3],
@@ -39,9 +40,45 @@ pub fn Report.new(standard: Standard, context: Size) -> Report {
   Report { standard, recorder: Recorder.new(standard, context) }
 }
 
+// The last cycle that's judged, or else `previous`.
+spec fn last_judged(events: [Event], previous: Cycle?) -> Cycle? {
+  claim result == previous
+    or any event in events { event is :judged(row, _) and result == row.cycle }
+
+  event = events.last() else return previous
+  if event is :judged(row, _) {
+    row.cycle
+  } else {
+    last_judged(events[..events.size - 1], previous)
+  }
+}
+
+// Each verdict has its line, and any other line is for cycles that nobody logged.
+spec fn are_lines_for(lines: [VerdictLine], events: [Event]) -> Bool {
+  (every event in events {
+    if event is :judged(row, verdict) {
+      any line in lines { line.is_about(row, verdict) }
+    }
+  })
+    and every line in lines {
+      line.is_gap() or any event in events {
+        event is :judged(row, verdict) and line.is_about(row, verdict)
+      }
+    }
+}
+
 pub fn Report.add(edit self, take events: List<Event>) -> Pages {
+  proved require are_in_order(events, @last, Int.max_value())
+  claim carries_on(result.verdicts, old @last, @last)
+    and @last == last_judged(old events, old @last)
+  claim are_lines_for(result.verdicts, old events)
+
   var pages = Pages {}
-  for event in take events {
+  for at, event in take events {
+    invariant carries_on(pages.verdicts, old @last, @last)
+    invariant @last == last_judged((old events)[..at], old @last)
+    invariant are_lines_for(pages.verdicts, (old events)[..at])
+
     match take event {
       :judged(row, verdict) => {
         @add_verdict(row, verdict, edit pages)
@@ -56,9 +93,9 @@ pub fn Report.add(edit self, take events: List<Event>) -> Pages {
 
 fn Report.add_verdict(edit self, row: Row, verdict: Verdict, edit pages: Pages) {
   if @last is some(last) and row.cycle - last > 1 {
-    gap = span(last + 1, row.cycle - 1)
-    pages.verdicts.add("{gap} unchecked absent=A,B,C\n")
-    pages.messages.add("no computer has a record of {gap}\n")
+    gap = VerdictLine.gap(last + 1, row.cycle - 1)
+    pages.messages.add("no computer has a record of {gap.span()}\n")
+    pages.verdicts.push(gap)
   }
 
   (@first, @last) = (@first else row.cycle, row.cycle)
@@ -73,31 +110,7 @@ fn Report.add_verdict(edit self, row: Row, verdict: Verdict, edit pages: Pages) 
     :unchecked => {}
   }
 
-  pages.verdicts.add("{verdict_line(row, verdict, @standard)}\n")
-}
-
-fn span(first: Int, last: Int) -> Text {
-  if first == last { "{first}" } else { "{first}-{last}" }
-}
-
-fn verdict_line(row: Row, verdict: Verdict, standard: Standard) -> Text {
-  var line: Text = match verdict {
-    :agreed => "{row.cycle} agreed"
-    :odd_one_out(odd) => "{row.cycle} odd={odd.label}"
-    :disputed => "{row.cycle} disputed"
-    :unchecked => "{row.cycle} unchecked"
-  }
-
-  if verdict.is_disagreement() {
-    line.add(" fields={vote.differing_fields(row, standard).join(",")}")
-  }
-
-  absent = row.absent()
-  if not absent.is_empty() {
-    line.add(" absent={absent.map(each => each.label).join(",")}")
-  }
-
-  line
+  pages.verdicts.push(VerdictLine.of(row, verdict, @standard))
 }
 
 // A notice that can come with every line is only shown the 1st time, the 10th, the 100th and so on.
@@ -152,6 +165,8 @@ pub fn Report.outcome(self) -> Outcome {
 
 // Returns the last of the text, which ends with a summary.
 pub fn Report.finish(edit self) -> Pages {
+  claim result.verdicts.is_empty() and @last == old @last
+
   var pages = Pages {}
   @recorder.close(edit pages)
   cycles = @cycle_count()

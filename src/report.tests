@@ -13,7 +13,7 @@ test "each cycle has a line, and cycles that nobody logged share one" {
     judged(4, ["x=1", "x=2", "-"]),
     judged(8, ["-", "x=2", "-"]),
   ])
-  expect pages.verdicts.lines() == [
+  expect verdicts.verdicts_text(pages.verdicts).lines() == [
     "1 agreed",
     "2 odd=B fields=x,y",
     "3 unchecked absent=A,B,C",

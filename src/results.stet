@@ -1,13 +1,20 @@
 // The folder that a run's results go in. Nothing else in the program writes a file.
 import io
 import ./pages { Pages, incident_name }
+import ./record { Cycle }
+import ./verdicts { VerdictLine, carries_on, is_unbroken, verdicts_text }
 
 pub type Results {
   folder: io.Folder,
   verdicts: io.File,
   messages: io.File,
   stdout_failure: io.Error? = none,
+  // Every line that has been sent to verdicts.txt. After a failed write, nothing more is sent.
+  pub readonly lines: ProofOnly<List<VerdictLine>> = proof_only([]),
 }
+  claim is_unbroken(@lines)
+
+pub spec fn Results.last_cycle(self) -> Cycle? { @lines.last()?.last }
 
 // The folder has to be empty, so that no earlier evidence is lost, and no cycle in it gets a second
 // verdict. If two runs start at once, only one can create the first file.
@@ -22,8 +29,27 @@ pub fn Results.create(path: Path) -> Results {
 
 // The evidence is synced first, so that even after a power cut no verdict is without it.
 pub fn Results.write(edit self, pages: Pages) {
+  proved require carries_on(
+    pages.verdicts,
+    @last_cycle(),
+    pages.verdicts.last()?.last else @last_cycle(),
+  )
+  claim identical(@lines, old @lines + pages.verdicts)
+
+  // The lines are written once, and nothing else goes in their file.
+  claim before io.File.add(file, bytes) {
+    if not pages.verdicts.is_empty() and io.File.add.calls.size == 0 {
+      file.name == (old self).verdicts.name and bytes == verdicts_text(pages.verdicts)
+    } else {
+      file.name == (old self).messages.name and bytes == pages.messages
+    }
+  }
+
+  claim if succeeds and not pages.verdicts.is_empty() { io.File.add returned _ }
+
+  @lines = proof_only(@lines + pages.verdicts)
   for first, text in pages.evidence { @folder.append_lines(incident_name(first), text) }
-  if not pages.verdicts.is_empty() { @verdicts.add(pages.verdicts) }
+  if not pages.verdicts.is_empty() { @verdicts.add(verdicts_text(pages.verdicts)) }
   if not pages.messages.is_empty() {
     @messages.add(pages.messages)
     @print(pages.messages)

@@ -4,6 +4,7 @@ import system { FsError }
 import ./alarm { Alarm }
 import ./bench { Bench }
 import ./computer { Computer }
+import ./events
 import ./follow { Follower, Piece }
 import ./pulse { Timing }
 import ./report { Outcome, Report }
@@ -32,6 +33,9 @@ type Watcher {
   results: Results,
   troubles: [FsError?; 3] = [none, none, none],  // why each log couldn't be opened last time
 }
+  // The bench, the report and verdicts.txt have all reached the same cycle.
+  claim @results.last_cycle() == @report.last
+  claim if @report.last is some(cycle) { not events.is_after(cycle, @bench.last_judged()) }
 
 // Follows the logs until a signal, unless the plan says `once`, and then judges what's left.
 pub fn run(plan: Plan, out: Path, signals: SignalQueue) -> Outcome {
