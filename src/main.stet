@@ -5,10 +5,25 @@ import cli
 import io
 import sockets
 import system
+import ./align { Aligner }
+import ./bench { Bench }
 import ./pulse { Timing }
+import ./results { Results }
 import ./tolerance { Tolerance }
 import ./vote { Standard }
 import ./watcher { Plan }
+
+// There's no way around the functions whose claims keep the rules.
+claim never uses Bench.add_line except [watcher.deliver]
+claim never uses Aligner.add except [Bench.add_line, Bench.release_held]
+claim never uses Aligner.next_row except [Bench.advance]
+claim never uses Bench.advance except [watcher.Watcher.take_turn]
+claim never uses Bench.reach_end except [watcher.Watcher.read]
+claim never uses Bench.end_log except [watcher.Watcher.read]
+claim never uses files except [files.read, Results.create, Results.write, Results.finish]
+
+// A write that fails ends the run, so the results never have a hole in them.
+claim before Results.write(_, _) { Results.write never failed }
 
 // Watches three flight computers' logs until Ctrl-C, compares them cycle by cycle, and names the
 // odd one out.

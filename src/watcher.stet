@@ -39,6 +39,11 @@ type Watcher {
 
 // Follows the logs until a signal, unless the plan says `once`, and then judges what's left.
 pub fn run(plan: Plan, out: Path, signals: SignalQueue) -> Outcome {
+  // There's only an outcome once every log has been read to its end, and the results are saved.
+  claim if succeeds {
+    last Bench.have_all_logs_ended returned true and Results.finish returned _
+  }
+
   var watcher = Watcher {
     followers: open_logs(plan),
     bench: Bench.new(plan.standard, plan.timing, Clock.monotonic()),
@@ -80,6 +85,11 @@ fn check_distinct(followers: [Follower]) {
 }
 
 fn Watcher.watch(edit self, alarm: Alarm, signals: SignalQueue) {
+  // A file that has just been opened isn't read until it's known to be no other computer's.
+  claim before Watcher.take_turn(_, _) {
+    after Watcher.look(_, _) returned _ { check_distinct returned _ }
+  }
+
   loop {
     for computer in Computer.all { @look(computer) }
     check_distinct(@followers)
@@ -104,6 +114,18 @@ fn Watcher.look(edit self, computer: Computer) {
 
 // Reads a chunk of each log, and writes whatever that settles.
 fn Watcher.take_turn(edit self, is_finishing: Bool) {
+  // All that the bench finds is reported, and all of the report is written.
+  claim if succeeds {
+    Bench.advance.calls.size == 1
+      and Report.add.calls.size == 1
+      and any Bench.advance returned found {
+        any Report.add(_, reported) returned pages {
+          identical(reported, found)
+            and any Results.write(_, written) returned _ { identical(written, pages) }
+        }
+      }
+  }
+
   @bench.begin_turn(Clock.monotonic())
   for computer in Computer.all {
     if @bench.wants_lines(computer) { @read(computer, is_finishing) }
@@ -113,6 +135,13 @@ fn Watcher.take_turn(edit self, is_finishing: Bool) {
 }
 
 fn Watcher.read(edit self, computer: Computer, is_finishing: Bool) {
+  // A log is only said to be at its end just after a read of that log has found so.
+  claim before Follower.read(log, _) { identical(log, (old self).followers[Int(computer)]) }
+  claim before Bench.reach_end(_, ended) { ended == computer and last Follower.read returned false }
+  claim before Bench.end_log(_, ended) {
+    is_finishing and ended == computer and last Follower.read returned false
+  }
+
   edit follower = @followers[Int(computer)]
   if follower.read(piece => deliver(edit @bench, computer, piece)) { return }
   if not is_finishing { return @bench.reach_end(computer) }
@@ -121,6 +150,11 @@ fn Watcher.read(edit self, computer: Computer, is_finishing: Bool) {
 }
 
 fn deliver(edit to: Bench, computer: Computer, piece: Piece) {
+  // Only a finished line reaches the bench.
+  claim before Bench.add_line(_, giver, text) {
+    giver == computer and piece is :line(line) and text == line.text()
+  }
+
   match piece {
     :line(line) => to.add_line(computer, line.text())
     :stump => to.notice(computer, :unreadable(:unfinished))
