@@ -50,6 +50,10 @@ pub type Notice =
   | repeated(Cycle)
   | late(Cycle)
 
+pub spec fn Notice.is_about_a_line_left_out(self) -> Bool {
+  self is :unreadable(_) | :out_of_step(_) | :misnumbered(_) | :repeated(_) | :late(_)
+}
+
 // A sentence about the computer with this label.
 pub table Notice.sentence(self, label: Str) -> Text {
   :absent_at_start(cycle)  | _ => "{label} has no record of the first cycle, {cycle}"

@@ -19,21 +19,47 @@ pub type Report {
   recorder: Recorder,
   first: Cycle? = none,
   pub readonly last: Cycle? = none,
-  agreed: Int = 0,
-  disputed: Int = 0,
+  agreed: Count = 0,
+  disputed: Count = 0,
   totals: [Totals; 3] = [Totals {}; 3],
+  // Every line that has been given out for verdicts.txt, and whether any log's line was left out.
+  pub readonly lines: ProofOnly<List<VerdictLine>> = proof_only([]),
+  pub readonly has_left_out: ProofOnly<Bool> = proof_only(false),
 }
+  claim (@agreed > 0) == @lines.any(line => line.verdict is :agreed)
+  claim (@disputed > 0 or @totals.any(totals => totals.blamed > 0)) == @has_disagreement()
+  claim @has_left_out == @totals.any(totals => totals.has_left_out())
+  claim (@first is none) == (@last is none)
+  claim every computer: Computer {
+    @totals[Int(computer)].judged <= @cycles_so_far()
+      and (@totals[Int(computer)].judged == @cycles_so_far())
+        == @lines.all(line => not line.absent.has(computer))
+  }
+
+spec fn Report.has_disagreement(self) -> Bool {
+  @lines.any(line => line.verdict is :odd_one_out(_) | :disputed)
+}
+
+spec fn Report.cycles_so_far(self) -> Int {
+  if @first is some(first) and @last is some(last) { last - first + 1 } else { 0 }
+}
+
+type Count = Int where it >= 0
 
 // One computer's counts.
 type Totals {
-  judged: Int = 0,
-  blamed: Int = 0,
-  reboots: Int = 0,
-  count_restarts: Int = 0,
-  unreadable: Int = 0,
-  out_of_step: Int = 0,
-  out_of_sequence: Int = 0,
-  late: Int = 0,
+  judged: Count = 0,
+  blamed: Count = 0,
+  reboots: Count = 0,
+  count_restarts: Count = 0,
+  unreadable: Count = 0,
+  out_of_step: Count = 0,
+  out_of_sequence: Count = 0,
+  late: Count = 0,
+}
+
+spec fn Totals.has_left_out(self) -> Bool {
+  @unreadable > 0 or @out_of_step > 0 or @out_of_sequence > 0 or @late > 0
 }
 
 pub fn Report.new(standard: Standard, context: Size) -> Report {
@@ -67,17 +93,27 @@ spec fn are_lines_for(lines: [VerdictLine], events: [Event]) -> Bool {
     }
 }
 
+spec fn leave_a_line_out(events: [Event]) -> Bool {
+  any event in events {
+    event is :noticed(_, notice) and notice.is_about_a_line_left_out()
+  }
+}
+
 pub fn Report.add(edit self, take events: List<Event>) -> Pages {
   proved require are_in_order(events, @last, Int.max_value())
   claim carries_on(result.verdicts, old @last, @last)
     and @last == last_judged(old events, old @last)
   claim are_lines_for(result.verdicts, old events)
+  claim identical(@lines, old @lines + result.verdicts)
+  claim @has_left_out == (old @has_left_out or leave_a_line_out(old events))
 
   var pages = Pages {}
   for at, event in take events {
     invariant carries_on(pages.verdicts, old @last, @last)
     invariant @last == last_judged((old events)[..at], old @last)
     invariant are_lines_for(pages.verdicts, (old events)[..at])
+    invariant identical(@lines, old @lines + pages.verdicts)
+    invariant @has_left_out == (old @has_left_out or leave_a_line_out((old events)[..at]))
 
     match take event {
       :judged(row, verdict) => {
@@ -92,6 +128,9 @@ pub fn Report.add(edit self, take events: List<Event>) -> Pages {
 }
 
 fn Report.add_verdict(edit self, row: Row, verdict: Verdict, edit pages: Pages) {
+  proved require events.is_after(row.cycle, @last)
+
+  spec before = pages.verdicts.size
   if @last is some(last) and row.cycle - last > 1 {
     gap = VerdictLine.gap(last + 1, row.cycle - 1)
     pages.messages.add("no computer has a record of {gap.span()}\n")
@@ -111,10 +150,12 @@ fn Report.add_verdict(edit self, row: Row, verdict: Verdict, edit pages: Pages) 
   }
 
   pages.verdicts.push(VerdictLine.of(row, verdict, @standard))
+  @lines = proof_only(@lines + pages.verdicts[before..])
 }
 
 // A notice that can come with every line is only shown the 1st time, the 10th, the 100th and so on.
 fn Report.add_notice(edit self, computer: Computer, notice: Notice, edit pages: Pages) {
+  @has_left_out = proof_only(@has_left_out or notice.is_about_a_line_left_out())
   count = @totals[Int(computer)].count(notice) else 1
   if not is_power_of_ten(count) { return }
   so_far: Text = if count > 1 { " ({count} so far)" } else { "" }
@@ -138,7 +179,7 @@ fn Totals.count(edit self, notice: Notice) -> Int? {
 
 fn Totals.left_out(self) -> Int { @unreadable + @out_of_step + @out_of_sequence + @late }
 
-fn increment(edit count: Int) -> Int {
+fn increment(edit count: Count) -> Int {
   count += 1
   count
 }
@@ -157,6 +198,15 @@ fn Report.cycle_count(self) -> i128 {
 fn Report.blamed(self) -> Int { @totals.sum(totals => totals.blamed) }
 
 pub fn Report.outcome(self) -> Outcome {
+  claim (result is :disagreement) == @has_disagreement()
+
+  // A run passes just when it has compared every line of all three logs, and they never differed.
+  claim (result is :all_agreed)
+    == (@lines.any(line => line.verdict is :agreed)
+      and @lines.all(line => line.absent.is_empty())
+      and not @has_disagreement()
+      and not @has_left_out)
+
   if @blamed() + @disputed > 0 { return :disagreement }
   is_complete = @agreed > 0
     and @totals.all(totals => totals.judged == @cycle_count() and totals.left_out() == 0)
@@ -166,6 +216,7 @@ pub fn Report.outcome(self) -> Outcome {
 // Returns the last of the text, which ends with a summary.
 pub fn Report.finish(edit self) -> Pages {
   claim result.verdicts.is_empty() and @last == old @last
+  claim identical(@lines, old @lines) and @has_left_out == old @has_left_out
 
   var pages = Pages {}
   @recorder.close(edit pages)

@@ -39,6 +39,21 @@ test "a run only passes if all three agreed on every cycle" {
   expect report.outcome() == :incomplete
 }
 
+test "a run doesn't pass if a line of any log was left out, for any reason" {
+  notice: Notice =
+    each(:unreadable(:joined), :out_of_step(0), :misnumbered(9), :repeated(1), :late(0))
+  var report = Report.new(bench_standard(), context: 1)
+  _ = report.add([judged(1, ["", "", ""]), :noticed(each(Computer.all), notice)])
+  expect report.outcome() == :incomplete
+}
+
+test "a notice that loses no line doesn't stop a run from passing" {
+  notice: Notice = each(:lags(1, 1s), :silent(1, 5s), :rotated, :truncated, :rebooted("2"))
+  var report = Report.new(bench_standard(), context: 1)
+  _ = report.add([:noticed(:a, notice), judged(1, ["", "", ""])])
+  expect report.outcome() == :all_agreed
+}
+
 test "a flood of notices is thinned out, and still counted" {
   var report = Report.new(bench_standard(), context: 1)
   pages = report.add(List.filled_by(150, cycle => Event.noticed(:b, :late(cycle))))

@@ -34,14 +34,17 @@ type Watcher {
   troubles: [FsError?; 3] = [none, none, none],  // why each log couldn't be opened last time
 }
   // The bench, the report and verdicts.txt have all reached the same cycle.
-  claim @results.last_cycle() == @report.last
+  claim identical(@results.lines, @report.lines) and @results.last_cycle() == @report.last
   claim if @report.last is some(cycle) { not events.is_after(cycle, @bench.last_judged()) }
 
 // Follows the logs until a signal, unless the plan says `once`, and then judges what's left.
 pub fn run(plan: Plan, out: Path, signals: SignalQueue) -> Outcome {
   // There's only an outcome once every log has been read to its end, and the results are saved.
   claim if succeeds {
-    last Bench.have_all_logs_ended returned true and Results.finish returned _
+    last Bench.have_all_logs_ended returned true
+      and Results.finish returned _
+      and last Report.outcome returned outcome
+      and result == outcome
   }
 
   var watcher = Watcher {
