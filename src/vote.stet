@@ -54,13 +54,15 @@ pub fn judge(row: Row, standard: Standard) -> Verdict {
 }
 
 spec fn are_alike(first: Record, second: Record, standard: Standard) -> Bool {
-  every name: Text {
-    standard.ignored.has(name) or match (first.fields.get(name), second.fields.get(name)) {
-      (none, none) => true
-      (some(x), some(y)) => x == y
-        or (standard.tolerances.get(name) is some(tolerance) and is_within(tolerance.text, x, y))
-      else => false
-    }
+  every name: Text { are_alike_on(name, first, second, standard) }
+}
+
+spec fn are_alike_on(name: Text, first: Record, second: Record, standard: Standard) -> Bool {
+  standard.ignored.has(name) or match (first.fields.get(name), second.fields.get(name)) {
+    (none, none) => true
+    (some(x), some(y)) => x == y
+      or (standard.tolerances.get(name) is some(tolerance) and is_within(tolerance.text, x, y))
+    else => false
   }
 }
 
@@ -100,18 +102,50 @@ fn Standard.accepts(self, name: Str, first: Record, second: Record) -> Bool {
   tolerance.covers(x else return false, y else return false)
 }
 
+spec fn differ_on(name: Text, row: Row, x: Computer, y: Computer, standard: Standard) -> Bool {
+  row.record(x) is some(first)
+    and row.record(y) is some(second)
+    and not are_alike_on(name, first, second, standard)
+}
+
 // The names of the fields on which any two of the row's records differ, in alphabetical order.
 pub fn differing_fields(row: Row, standard: Standard) -> List<Text> {
-  var names = Set<Text>()
-  for x in Computer.all {
-    first = row.record(x) else continue
-    for y in Computer.all {
-      second = row.record(y) else continue
-      for name, _ in first.fields {
-        if not standard.accepts(name, first, second) { names.add(name) }
-      }
-    }
+  claim every name: Text {
+    result.has(name)
+      == any x: Computer, y: Computer { Int(x) < Int(y) and differ_on(name, row, x, y, standard) }
   }
 
+  var names = Set<Text>()
+  standard.add_differences(row, :a, :b, edit names)
+  standard.add_differences(row, :a, :c, edit names)
+  standard.add_differences(row, :b, :c, edit names)
   names.keys().sorted()
+}
+
+fn Standard.add_differences(self, row: Row, x: Computer, y: Computer, edit names: Set<Text>) {
+  claim every name: Text {
+    names.has(name) == ((old names).has(name) or differ_on(name, row, x, y, self))
+  }
+
+  first = row.record(x) else return
+  second = row.record(y) else return
+  for name, _ in first.fields {
+    invariant every each: Text {
+      names.has(each)
+        == ((old names).has(each)
+          or (first.fields.has(each) and not _rest.has(each) and differ_on(each, row, x, y, self)))
+    }
+
+    if not @accepts(name, first, second) { names.add(name) }
+  }
+
+  for name, _ in second.fields {
+    invariant every each: Text {
+      names.has(each)
+        == ((old names).has(each)
+          or ((first.fields.has(each) or not _rest.has(each)) and differ_on(each, row, x, y, self)))
+    }
+
+    if not first.fields.has(name) and not @ignored.has(name) { names.add(name) }
+  }
 }

@@ -34,6 +34,11 @@ test "a field that's missing or extra is a difference, unless it's ignored" {
   expect vote("x=1 time=5 boot=1", "x=1 time=6 boot=2", "x=1") == :agreed
 }
 
+test "a tolerance doesn't excuse a measured value that's missing" {
+  expect vote("", "pitch=0", "pitch=0") == :odd_one_out(:a)
+  expect vote("pitch=0", "pitch=0", "") == :odd_one_out(:c)
+}
+
 test "the differing fields are listed by name" {
   row = row_of(1, ["z=1 pitch=1 x=1 time=1", "z=2 pitch=1.1 x=1", "z=1 pitch=1 x=1 extra=0"])
   expect differing_fields(row, bench_standard()) == ["extra", "z"]
