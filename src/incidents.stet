@@ -1,8 +1,8 @@
 // Saves the cycles around each disagreement. Disagreements that are close together make one
 // incident, so that a lasting fault fills one file and not thousands.
 import ./align { Row }
-import ./computer { Computer }
-import ./pages { Pages, incident_name }
+import ./excerpts { Excerpt, headline, incident_name }
+import ./pages { Pages }
 import ./record { Cycle }
 import ./vote { Standard, Verdict }
 
@@ -68,31 +68,5 @@ pub fn Recorder.close(edit self, edit pages: Pages) {
 }
 
 fn Incident.save(self, row: Row, verdict: Verdict, standard: Standard, edit pages: Pages) {
-  edit text = pages.evidence.get_or_insert(@first, "")
-  text.add("cycle {row.cycle}: {headline(verdict)}\n")
-  for computer in Computer.all {
-    text.add("  {computer.label}  {row.record(computer)?.line else "(no record)"}\n")
-  }
-
-  if verdict.is_disagreement() {
-    for name in vote.differing_fields(row, standard) { text.add(difference(name, row, standard)) }
-  }
-}
-
-table headline(verdict: Verdict) -> Text {
-  :agreed           => "agreed"
-  :odd_one_out(odd) => "{odd.label} is the odd one out"
-  :disputed         => "disputed, with no odd one out"
-  :unchecked        => "unchecked"
-}
-
-fn difference(name: Str, row: Row, standard: Standard) -> Text {
-  var text = "  !  {name}:"
-  for computer in Computer.all {
-    entry = row.record(computer) else continue
-    text.add(" {computer.label}={entry.fields.get(name) else "(missing)"}")
-  }
-
-  if standard.tolerances.get(name) is some(tolerance) { text.add(" (tolerance {tolerance.text})") }
-  text + "\n"
+  pages.evidence.push(Excerpt.of(@first, row, verdict, standard))
 }

@@ -27,7 +27,8 @@ test "an incident shows all three logs, and what differs" {
     "cycle 4: disputed, with no odd one out (pitch), see incident-00000002.txt",
     "incident-00000002.txt has 3 disagreements, up to cycle 4",
   ]
-  expect pages.evidence.size == 1 and pages.evidence[2] == """
+  files = excerpts.by_file(pages.evidence)
+  expect files.size == 1 and files[2] == """
     cycle 1: agreed
       A  @1 pitch=1
       B  @1 pitch=1
@@ -60,7 +61,7 @@ test "every disagreement is in one file with all the cycles around it" {
   (pattern, context) = (each(0..512), each(0..4))
   is_wrong = List.filled_by(9, cycle => ((pattern >> cycle) & 1) == 1)
   rows = List<[Str; 3]>.filled_by(9, cycle => ["", "", if is_wrong[cycle] { "x=1" } else { "" }])
-  files = pages_for(rows, context).evidence.values()
+  files = excerpts.by_file(pages_for(rows, context).evidence).values()
   for cycle in 0..9 {
     if not is_wrong[cycle] { continue }
     expect files.any(text => {

@@ -1,11 +1,9 @@
-import ./record { Cycle }
+import ./excerpts { Excerpt }
 import ./verdicts { VerdictLine }
 
 // What's ready to be written.
 pub data Pages {
-  messages: Text = "",                 // for whoever is watching
-  verdicts: List<VerdictLine> = [],    // a line for each cycle
-  evidence: Map<Cycle, Text> = Map(),  // what to add to each incident's file, by its first cycle
+  messages: Text = "",               // for whoever is watching
+  verdicts: List<VerdictLine> = [],  // a line for each cycle
+  evidence: List<Excerpt> = [],      // for the incidents' files
 }
-
-pub fn incident_name(first: Cycle) -> Text { "incident-{first.zero_pad(8)}.txt" }

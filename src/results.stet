@@ -1,6 +1,7 @@
 // The folder that a run's results go in. Nothing else in the program writes a file.
 import io
-import ./pages { Pages, incident_name }
+import ./excerpts { Excerpt, by_file, incident_name }
+import ./pages { Pages }
 import ./record { Cycle }
 import ./verdicts { VerdictLine, carries_on, is_unbroken, verdicts_text }
 
@@ -47,12 +48,33 @@ pub fn Results.write(edit self, pages: Pages) {
 
   claim if succeeds and not pages.verdicts.is_empty() { io.File.add returned _ }
 
+  // All of the evidence is saved, and before any verdict.
+  claim before io.File.add(_, _) {
+    every excerpt in pages.evidence { has_saved(excerpt) }
+  }
+
+  claim if succeeds {
+    every excerpt in pages.evidence { has_saved(excerpt) }
+  }
+
   @lines = proof_only(@lines + pages.verdicts)
-  for first, text in pages.evidence { @folder.append_lines(incident_name(first), text) }
+  files = by_file(pages.evidence)
+  for first, text in files {
+    invariant every excerpt in pages.evidence { _rest.has(excerpt.incident) or has_saved(excerpt) }
+
+    @folder.append_lines(incident_name(first), text)
+  }
+
   if not pages.verdicts.is_empty() { @verdicts.add(verdicts_text(pages.verdicts)) }
   if not pages.messages.is_empty() {
     @messages.add(pages.messages)
     @print(pages.messages)
+  }
+}
+
+spec fn has_saved(excerpt: Excerpt) -> Bool {
+  any io.Folder.append_lines(_, name, text) returned _ {
+    name == incident_name(excerpt.incident) and text.contains(excerpt.text)
   }
 }
 
