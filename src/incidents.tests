@@ -7,7 +7,7 @@ fn pages_for(rows: [[Str; 3]], context: Size) -> Pages {
     recorder.add(row, vote.judge(row, bench_standard()), edit pages)
   }
 
-  recorder.close(edit pages)
+  recorder.finish(edit pages)
   pages
 }
 

@@ -99,6 +99,10 @@ spec fn leave_a_line_out(events: [Event]) -> Bool {
   }
 }
 
+spec fn verdicts_in(events: [Event]) -> [(Row, Verdict)] {
+  events.flat_map(event => if event is :judged(row, verdict) { [(row, verdict)] } else { [] })
+}
+
 pub fn Report.add(edit self, take events: List<Event>) -> Pages {
   proved require are_in_order(events, @last, Int.max_value())
   claim carries_on(result.verdicts, old @last, @last)
@@ -107,6 +111,10 @@ pub fn Report.add(edit self, take events: List<Event>) -> Pages {
   claim identical(@lines, old @lines + result.verdicts)
   claim @has_left_out == (old @has_left_out or leave_a_line_out(old events))
 
+  // The recorder sees every row, and all the evidence that it gives is passed on.
+  claim identical(@recorder.verdicts(), (old self).recorder.verdicts() + verdicts_in(old events))
+  claim identical(@recorder.saved, old @recorder.saved + result.evidence)
+
   var pages = Pages {}
   for at, event in take events {
     invariant carries_on(pages.verdicts, old @last, @last)
@@ -114,6 +122,11 @@ pub fn Report.add(edit self, take events: List<Event>) -> Pages {
     invariant are_lines_for(pages.verdicts, (old events)[..at])
     invariant identical(@lines, old @lines + pages.verdicts)
     invariant @has_left_out == (old @has_left_out or leave_a_line_out((old events)[..at]))
+    invariant identical(
+      @recorder.verdicts(),
+      (old self).recorder.verdicts() + verdicts_in((old events)[..at]),
+    )
+    invariant identical(@recorder.saved, old @recorder.saved + pages.evidence)
 
     match take event {
       :judged(row, verdict) => {
@@ -129,8 +142,15 @@ pub fn Report.add(edit self, take events: List<Event>) -> Pages {
 
 fn Report.add_verdict(edit self, row: Row, verdict: Verdict, edit pages: Pages) {
   proved require events.is_after(row.cycle, @last)
+  spec before = (old pages).verdicts.size
+  claim before < pages.verdicts.size and identical(pages.verdicts[..before], old pages.verdicts)
+  claim carries_on(pages.verdicts[before..], old @last, @last) and @last == row.cycle
+  claim pages.verdicts[pages.verdicts.size - 1].is_about(row, verdict)
+  claim every at in before..pages.verdicts.size - 1 { pages.verdicts[at].is_gap() }
+  claim identical(@lines, old @lines + pages.verdicts[before..])
+  claim @has_left_out == old @has_left_out
+  claim identical(@recorder, old @recorder) and identical(pages.evidence, old pages.evidence)
 
-  spec before = pages.verdicts.size
   if @last is some(last) and row.cycle - last > 1 {
     gap = VerdictLine.gap(last + 1, row.cycle - 1)
     pages.messages.add("no computer has a record of {gap.span()}\n")
@@ -214,12 +234,11 @@ pub fn Report.outcome(self) -> Outcome {
 }
 
 // Returns the last of the text, which ends with a summary.
-pub fn Report.finish(edit self) -> Pages {
-  claim result.verdicts.is_empty() and @last == old @last
-  claim identical(@lines, old @lines) and @has_left_out == old @has_left_out
+pub fn Report.finish(self) -> Pages {
+  claim result.verdicts.is_empty() and result.evidence.is_empty()
 
   var pages = Pages {}
-  @recorder.close(edit pages)
+  @recorder.finish(edit pages)
   cycles = @cycle_count()
   unchecked = cycles - @agreed - @blamed() - @disputed
   pages.messages.add("cycles: {cycles} (agreed {@agreed}, odd one out {@blamed()}, ")
