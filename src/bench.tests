@@ -66,6 +66,13 @@ test "a log is only read so far ahead of the others" {
   expect bench.story() == ["1 agreed"] and bench.wants_lines(:a)
 }
 
+test "a flood of damaged lines counts toward the read-ahead, until it's reported" {
+  var bench = new_bench(read_ahead: 100)
+  bench.add_lines(:a, "noise;noise")
+  expect not bench.wants_lines(:a)
+  expect bench.story().size == 2 and bench.wants_lines(:a)
+}
+
 test "a computer is followed through a reboot, and its own count isn't compared" {
   whole = "@1 x=1;@2 x=2;@3 x=3;@4 x=4;@5 x=5;@6 x=6"
   rebooting = "@1 boot=1 x=1;@0 boot=2 x=0;@1 boot=2 x=0;@2 boot=2 x=0;@5 boot=2 x=5;@6 boot=2 x=0"
@@ -100,6 +107,19 @@ test "a slow log lags, and is compared when it flushes" {
   expect bench.after(1s) == ["C lags: cycle 1 has waited 1.0s for it"]
   expect bench.after(3s, c: "@1;@2") == ["1 agreed", "2 agreed"]
   expect bench.after(5s) == ["C has caught up"]
+}
+
+test "a cycle's wait begins with the first record of it" {
+  var bench = new_bench()
+  _ = bench.after(0s, "@1")
+  _ = bench.after(500ms, b: "@1")
+  expect bench.after(500ms) == ["C lags: cycle 1 has waited 1.0s for it"]
+}
+
+test "a computer that's on its own count isn't also called slow or silent" {
+  var bench = new_bench()
+  _ = bench.after(0s, "@8;@9", "@8;@9", "@8;@0")
+  expect bench.after(5s) == ["C dropped out at cycle 9", "9 agreed"]
 }
 
 test "a log that keeps coming is waited for, however far behind it is" {
@@ -213,8 +233,9 @@ fn true_verdict(tick: Tick, present: [Computer]) -> Verdict {
   :disputed
 }
 
-fn play(ticks: [Tick], flushes: [Flush], patience: Duration) -> List<Event> {
-  var bench = Bench.new(bench_standard(), Timing { lag: 1s, patience }, Clock.monotonic())
+fn play(ticks: [Tick], flushes: [Flush], patience: Duration, read_ahead: Size) -> List<Event> {
+  timing = Timing { lag: 1s, patience }
+  var bench = Bench.new(bench_standard(), timing, Clock.monotonic(), read_ahead)
   var logs = Computer.all.map(computer => log_of(ticks, computer)), found = List<Event>()
   for flush in flushes {
     bench.begin_turn(bench.now + 1s * flush.pause_seconds)
@@ -231,18 +252,27 @@ fn play(ticks: [Tick], flushes: [Flush], patience: Duration) -> List<Event> {
     bench.end_log(computer)
   }
 
-  found + bench.advance()
+  found.append(bench.advance())
+
+  // Anything left over would build up, until a log was no longer read.
+  expect bench.lanes.all(lane => {
+    lane.waiting_bytes == 0 and lane.arrivals.is_empty() and lane.notices.is_empty()
+  })
+
+  found
 }
 
 test "however the logs flush, each cycle gets its true verdict, once" (
   later_ticks: List<Tick>,
   flushes: List<Flush>,
   is_patient: Bool,
+  is_cramped: Bool,
 ) {
   // A log's first record is all that says what the bench's count is.
   ticks = [Tick { a: :low, b: :low, c: :low }] + later_ticks
   var judged = List<Int>(), late = Set<(Int, Computer)>(), compared = Set<(Int, Computer)>()
-  for event in play(ticks, flushes, if is_patient { forever } else { 5s }) {
+  read_ahead = if is_cramped { 150 } else { default_read_ahead }
+  for event in play(ticks, flushes, if is_patient { forever } else { 5s }, read_ahead) {
     if event is :noticed(computer, :late(cycle)) { late.add((cycle, computer)) }
     :judged(row, verdict) = event else continue
     present = Computer.all.filter(computer => row.record(computer) is not none)

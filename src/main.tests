@@ -169,6 +169,15 @@ test "growing logs are judged as they grow, and a signal settles the rest" with 
   })
 }
 
+test "a log isn't said to lag before --lag has passed" with scenarios {
+  sim.set_max_delay(0ms)  // The message has a time in it.
+  with_logs(steady, steady, "", () => {
+    process = start_command("a b c --out out --lag 3s")
+    wait(4s)
+    expect process.stdout() == "C lags: cycle 1 has waited 3.0s for it\n"
+  })
+}
+
 test "a log that's missing is waited for, and then joins" with scenarios {
   sim.set_max_delay(0ms)  // The messages have times in them.
   with_logs(steady, steady, "", () => {
@@ -191,12 +200,16 @@ test "a log that's missing is waited for, and then joins" with scenarios {
 }
 
 test "a watch stops if two logs become one file, before they can outvote the third" with scenarios {
+  (kept, replaced) = each(("a", "b"), ("b", "a"))
   with_logs(steady, steady, steady, () => {
     process = start_command("a b c --out out")
     wait(1s)
-    remove_file("b")
-    main_host().run_function(() => file_details.make_hard_link("a", "b") catch e { panic("{e}") })
-    write_file("a", "{steady}@4 x=99\n")
+    remove_file(replaced)
+    main_host().run_function(() => {
+      file_details.make_hard_link("./{kept}", "./{replaced}") catch e { panic("{e}") }
+    })
+
+    write_file(kept, "{steady}@4 x=99\n")
     write_file("c", "{steady}@4 x=40\n")
     expect process.wait_for_exit(1s) == 2
     expect process.stderr() == "onevote: A and B have the same log\n"
@@ -226,12 +239,14 @@ test "a log is followed as it's replaced and emptied, and its torn line accuses 
     process = start_command("a b c --out out --lag 1m")
     wait(1s)
     remove_file("b")
+    wait(1s)
     write_file("b", "0\n@3 x=30\n")
     for log in ["a", "c"] { write_file(log, "@4 x=40\n") }
     wait(1s)
     write_file("b", "@4 x=40\n")
     wait(1s)
     expect verdicts() == ["1 agreed", "2 agreed absent=B", "3 agreed", "4 agreed"]
+    expect not process.stdout().contains("can't be opened")
     expect process.stdout().contains("B's log was rotated\n")
     expect process.stdout().contains("B's log was cut back, and is being read from the top\n")
   })

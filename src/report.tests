@@ -30,6 +30,16 @@ test "each cycle has a line, and cycles that nobody logged share one" {
   ]
 }
 
+test "each computer is named when it's odd, and an incident that's still open is summed up" {
+  (outputs, label) = each((["x=2", "x=1", "x=1"], "A"), (["x=1", "x=1", "x=2"], "C"))
+  var report = Report.new(bench_standard(), context: 1)
+  pages = report.add([judged(7, outputs)])
+  expect verdicts.verdicts_text(pages.verdicts) == "7 odd={label} fields=x\n"
+  ending = report.finish().messages
+  expect ending.starts_with("incident-00000007.txt has 1 disagreement, up to cycle 7\n")
+  expect ending.contains("{label}: odd one out 1\n")
+}
+
 test "a run only passes if all three agreed on every cycle" {
   var report = Report.new(bench_standard(), context: 1)
   expect report.outcome() == :incomplete

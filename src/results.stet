@@ -20,6 +20,12 @@ pub spec fn Results.last_cycle(self) -> Cycle? { @lines.last()?.last }
 // The folder has to be empty, so that no earlier evidence is lost, and no cycle in it gets a second
 // verdict. If two runs start at once, only one can create the first file.
 pub fn Results.create(path: Path) -> Results {
+  claim before io.Folder.create_new(_, _, _) {
+    last io.Folder.list_names returned names and names.is_empty()
+  }
+
+  claim after io.Folder.create_new(_, _, _) returned _ { fails or io.Folder.sync returned _ }
+
   folder = io.Folder.open_or_create(path)
   if not folder.list_names().is_empty() { fail io.error(path, :not_empty) }
   verdicts = folder.create_new("verdicts.txt", none)
@@ -86,7 +92,13 @@ fn Results.print(edit self, text: Str) {
 
 pub fn Results.has_lost_stdout(self) -> Bool { @stdout_failure is not none }
 
+spec fn is_synced(file: io.File) -> Bool {
+  any io.File.sync(synced) returned _ { synced.name == file.name }
+}
+
 pub fn Results.finish(self) {
+  claim if succeeds { is_synced(@verdicts) and is_synced(@messages) }
+
   @verdicts.sync()
   @messages.sync()
   if @stdout_failure is some(failure) and failure.reason is not :closed { fail failure }
