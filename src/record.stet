@@ -27,6 +27,11 @@ const plain_ascii = ascii_set_where(byte => byte is ' '..='~')
 
 // Reads a whole line, without its ending. Returns none for a blank line or a comment.
 pub fn parse(line: [u8]) -> Record? {
+  claim if succeeds and result is some(record) { record.line == line.trim() }
+
+  // Any other line is a record or is reported.
+  claim (succeeds and result is none) == (line.trim().is_empty() or line.trim().starts_with("#"))
+
   trimmed = line.trim()
   if trimmed.is_empty() or trimmed.starts_with("#") { return none }
 
