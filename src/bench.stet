@@ -146,7 +146,11 @@ pub fn Bench.end_log(edit self, computer: Computer) {
   @lane(computer).has_ended = true
 }
 
-pub fn Bench.have_all_logs_ended(self) -> Bool { @lanes.all(lane => lane.has_ended) }
+pub fn Bench.have_all_logs_ended(self) -> Bool {
+  claim result == every computer: Computer { @lane(computer).has_ended }
+
+  @lanes.all(lane => lane.has_ended)
+}
 
 // The latest cycle that has had its verdict.
 pub spec fn Bench.last_judged(self) -> Cycle? { @aligner.last }

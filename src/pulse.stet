@@ -16,7 +16,13 @@ pub type Change = lags | silent | caught_up
 pub fn Pulse.new(now: MonotonicTime) -> Pulse { Pulse { heard_at: now } }
 
 // Notes that the log has given a record.
-pub fn Pulse.hear(edit self, now: MonotonicTime) { (@heard_at, @is_silent) = (now, false) }
+pub fn Pulse.hear(edit self, now: MonotonicTime) {
+  claim every later: MonotonicTime, timing: Timing {
+    @is_quiet(later, timing) == (later - now >= timing.patience)
+  }
+
+  (@heard_at, @is_silent) = (now, false)
+}
 
 pub fn Pulse.is_quiet(self, now: MonotonicTime, timing: Timing) -> Bool {
   now - @heard_at >= timing.patience
