@@ -15,7 +15,7 @@
   count, the logs can't show it, and that computer may be named as the odd one out.
 - **Can a restarted count tick faster than the bench, or a logger write old records again?** Neither
   is expected. `100, 0, 1, 2, 101` could be that, or a restarted count that lost some lines. It's
-  taken for the second, which blames nobody, so the computer is left out until its count jumps again.
+  taken for the second, which blames nobody. The computer is left out until its count jumps again.
 - **Does a logger begin with a newline, or a single word, after a crash?** That would make a line
   that was cut short look whole, and so like a wrong value. Only a checksum or an end mark in each
   record could tell. A line that runs into a record, a comment or a sentence is caught.

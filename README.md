@@ -55,23 +55,61 @@ It exits with 0 if all three agreed on every cycle, 1 if there was a disagreemen
 and 3 if nothing disagreed but some cycle lacked a record or some line was left out.
 
 ## What's proved, and what's tested
-Proved, for all records and any order of arrival:
-- Records are only compared if they have the same cycle number.
-- Cycles come up for a verdict in order, and none comes up twice. Lining records up loses none
-  that came in time.
-- A cycle waits for every log that hasn't reached it, unless that log is excused. A log is only
-  found silent once both the cycle's wait and its own silence have lasted `--patience`. Measuring those
-  times, and excusing only a silent or finished log, are only tested.
-- A computer is blamed exactly when the other two agree and it differs from both. So it's never
-  blamed in a cycle that any log lacks, and any difference gets `odd` or `disputed`. The arithmetic
-  of "within the tolerance" is only tested.
-- The rule for rejoining never takes a restarted count for the bench's unless it jumps ahead, to
-  beyond where the computer stopped. Keeping track of the count is only tested.
+The proofs hold for all records and any order of arrival. Each part says where they stop.
 
-Everything else is only tested: reading lines, holding back unfinished ones, rotation, the notices,
-and what's written to the results. The tests compare whole benches with a model while logs flush at
-random times, and cut the power as results are saved. test/live.py runs the built program beside
-three real writers.
+**A slow log is never accused.**
+- A line is only taken once its newline is there, and it comes whole from one read of one file.
+- A cycle is only judged without a log if that log has gone past it, is no longer being read, or has
+  just been read to its end and has given no record that could be compared for `--patience`.
+- Nobody is blamed in a cycle that any log lacks.
+- Only tested: finding the end of a file, following rotations, noticing that a line was cut short
+  and run into the next, and that a record that jumps ahead is also a sign of life.
+
+**Only records of the same cycle are compared.**
+- Records are only compared if they have the same cycle number.
+- Once a count has fallen, other than back from one corrupt number, none of its records is compared
+  until it jumps ahead, to beyond where the computer stopped.
+- Take a count that restarts from 0 and rises, losing fewer lines than it fell. However long it
+  runs, none of its records is compared. When it jumps to where the bench must be by then, it's
+  back in step from that record on.
+- Only tested: reading the number from a line, and when other kinds of restart rejoin. NOTES.md has
+  the ones that no log could show.
+
+**Each cycle gets one verdict.**
+- Each cycle from the first to the last is on just one of the lines that are sent to verdicts.txt,
+  in order, and its verdict is the vote on that cycle's records. Nothing more is sent after a write
+  has failed.
+- Lining records up loses none that came in time, and leaves none waiting once the logs have ended.
+- Only tested: that each usable record that's read is lined up, and turning the verdicts into text.
+
+**A computer is blamed exactly when the other two agree and it differs from both.**
+- Any other difference gets `disputed`.
+- "Within the tolerance" is exact for the decimals as they're written.
+- Only tested: splitting a line into fields, reading the options, accepting every valid tolerance,
+  and telling that two logs are one file. What counts as a number is left to the standard library.
+
+**Every disagreement is saved with the cycles around it.**
+- It goes in one incident's file with the `--context` logged cycles on each side, or as many as the
+  run has. Each comes with its verdict and the whole line of each computer that was compared.
+- A disagreement's own evidence is on the disk before its verdict is written.
+- Only tested: the file's name, wording and layout, and that `--context` is passed on. Working out
+  which fields differ is proved, but showing them is only tested.
+
+**The other two go on when a computer drops out.** It's proved that a log that has ended holds
+nobody up. Going on without a silent one is only tested.
+
+**A run passes just when all three agreed on every cycle,** there was at least one, and no line was
+reported as left out. It ends as a disagreement just when some verdict is one. It has neither result
+unless every log was read to its end and the results were synced. Only tested: that each line that's
+left out is reported, and the numbers of the exit codes.
+
+Everything else is only tested, such as the notices, the summary, signals, and the limit on memory.
+It isn't proved that the program finishes, or that it never panics. Overflow, some indexes, and that
+the clock never goes back are checked at run time, and a failed check stops the run.
+
+The tests compare whole benches with a model while logs flush at random times, rotate a log at
+random, and cut the power as results are saved. test/live.py runs the built program beside three
+real writers.
 
 Three logs of a million cycles each, 410 MB in all, took 3 seconds and 13 MB of memory.
 
