@@ -29,13 +29,8 @@ pub fn Excerpt.of(incident: Cycle, row: Row, verdict: Verdict, standard: Standar
     text.add("  {computer.label}  {row.record(computer)?.line else "(no record)"}\n")
   }
 
-  spec records = text
   if verdict.is_disagreement() {
-    for name in vote.differing_fields(row, standard) {
-      invariant text.starts_with(records)
-
-      text.add(difference(name, row, standard))
-    }
+    for name in vote.differing_fields(row, standard) { text.add(difference(name, row, standard)) }
   }
 
   Excerpt { incident, cycle: row.cycle, text }

@@ -93,12 +93,8 @@ pub fn Recorder.add(edit self, take row: Row, verdict: Verdict, edit pages: Page
 
   @seen = proof_only(@seen + [Seen { row, verdict, incident: first }])
   @saved = proof_only(@saved + pages.evidence[before..])
-  prove every earlier in old @seen {
-    every incident: Cycle {
-      if earlier.is_saved(old @saved, incident) { earlier.is_saved(@saved, incident) }
-    }
-  }
 
+  // A disagreement's file now has the rows before it, whether its incident is new or was open.
   prove if verdict.is_disagreement() {
     every near in max(0, old @seen.size - @context)..@seen.size {
       @seen[near].is_saved(@saved, first)

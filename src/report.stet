@@ -117,6 +117,7 @@ pub fn Report.add(edit self, take events: List<Event>) -> Pages {
 
   var pages = Pages {}
   for at, event in take events {
+    // Each of the claims holds for the events so far.
     invariant carries_on(pages.verdicts, old @last, @last)
     invariant @last == last_judged((old events)[..at], old @last)
     invariant are_lines_for(pages.verdicts, (old events)[..at])

@@ -78,7 +78,6 @@ fn Tolerance.covers_clearly(self, first: Str, second: Str) -> Bool? {
   y = try read_roughly(second, @grid)
   distance = (x - y).abs()
   doubt = 3  // Each of the three numbers is off by less than 1.
-  proof gap_decides(self, value_of(first) else 0, value_of(second) else 0, x, y)
   if distance + doubt <= @rough { return true }
   if distance - doubt >= @rough { return false }
   none

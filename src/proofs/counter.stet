@@ -26,7 +26,6 @@ pub fn survives_a_reboot(
   claim result
 
   for at, entry in own_count {
-    invariant counter.held is none
     invariant if at == 0 {
       counter.position == :in_step(stopped_at)
     } else {

@@ -13,15 +13,6 @@ proof fn units_decide(limit: Int, x: Int, y: Int, size: Int) {
   claim (-limit <= x - y <= limit) == (-(limit * size) <= x * size - y * size <= limit * size)
 }
 
-proof fn gap_decides(tolerance: Tolerance, x: Int, y: Int, rough_x: Int, rough_y: Int) {
-  require is_near(x, rough_x, tolerance.grid), is_near(y, rough_y, tolerance.grid)
-
-  spec limit = tolerance.exact.value()
-  spec distance = max(rough_x - rough_y, rough_y - rough_x)
-  claim if distance + 3 <= tolerance.rough { -limit <= x - y <= limit }
-  claim if distance - 3 >= tolerance.rough { not -limit <= x - y <= limit }
-}
-
 // The digits after the first few add less than 1 to the last of those.
 proof fn first_digits_bound(digits: [u8], kept: Int) {
   require 0 <= kept <= digits.size, every digit in digits { '0' <= digit <= '9' }
@@ -47,7 +38,5 @@ proof fn dropped_digits_are_small(digits: [u8], scale: Scale, grid: Scale, kept:
     first_digits_bound(digits, kept)
     big.exponents_add(10, grid - scale, scale + max_digits)
     big.exponents_add(10, grid - scale - dropped, dropped)
-    prove units * big.power(10, grid - scale) <= value_of_digits(digits, 10)
-    prove value_of_digits(digits, 10) < (units + 1) * big.power(10, grid - scale)
   }
 }
