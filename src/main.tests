@@ -252,6 +252,18 @@ test "a log is followed as it's replaced and emptied, and its torn line accuses 
   })
 }
 
+test "a computer rejoins after its logger takes back the line that a crash tore" with scenarios {
+  whole = "{steady}@4 x=40\n@5 x=50\n@6 x=60\n"
+  with_logs(whole, whole, "{steady}@4 x=4", () => {
+    process = start_command("a b c --out out")
+    wait(1s)
+    write_file("c", "{steady}@5 x=50\n@6 x=61\n")
+    wait(1s)
+    expect verdicts().last_items(3) == ["4 agreed absent=C", "5 agreed", "6 odd=C fields=x"]
+    expect not process.stdout().contains("restarted")
+  })
+}
+
 test "the results are finished even if the reader of the output has gone" with scenarios {
   with_logs(steady, steady, "", () => {
     process = start_command("a b c --out out")
