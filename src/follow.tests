@@ -68,6 +68,15 @@ test "a log that's emptied is read from the top, even if it has grown back" {
   expect follower.news() == "(stump) (truncated) {again.replace("\n", " ")}"
 }
 
+test "a torn line of any length can be taken back, but doesn't hide that a log was emptied" {
+  torn = "x".repeat(each(1, 4095, 4096, 4097, 100_000))
+  var follower = following("one\n{torn}")
+  (start, news) = each(("one", "(stump) two "), ("uno", "(stump) (truncated) uno two "))
+  empty_out("log")
+  append("log", "{start}\ntwo\n")
+  expect follower.news() == news
+}
+
 test "the gap that's left by a writer that doesn't append is skipped" {
   var follower = following("one\n")
   empty_out("log")
@@ -90,11 +99,12 @@ test "a line may be longer than any chunk" {
   expect follower.news() == "{long} two "
 }
 
-type Step = flush(Few) | look | read | rename | remove | empty_out
+type Step = flush(Few) | look | read | rename | remove | empty_out | take_back(skips: Bool)
 type Few = Int where 1 <= it <= 30
 
-// The writer flushes and rotates at any byte, even partway through a line.
-test "however a log is flushed and rotated, only whole records come out of it" (steps: List<Step>) {
+// The writer flushes and rotates at any byte, even partway through a line. It may also take back an
+// unfinished line, and then write it again or skip it.
+test "however a log is flushed and rotated, each whole record comes out once" (steps: List<Step>) {
   records = List.filled_by(3 * steps.size + 1, at => "@{1000 + at} x={1000 + at}")
   text = records.join("\n") + "\n"
   var follower = following(""), written = 0, seen = List<Text>()
@@ -122,6 +132,12 @@ test "however a log is flushed and rotated, only whole records come out of it" (
       :empty_out => {
         empty_out("log")
         owed.append(whole_records(replace(edit current, "")).filter(line => seen.has(line)))
+      }
+      :take_back(skips) => {
+        kept = (current.find_last('\n') else -1) + 1
+        written += if skips { text[written..].find_or_end('\n') + 1 } else { kept - current.size }
+        current.truncate(kept)
+        io.open_to_write("log").resize(kept)
       }
     }
   }
