@@ -49,6 +49,7 @@
 - After a rename, the old file is read until the new one has something in it.
 - A line that's split by a rotation is left out. Lines that were emptied away before they were read,
   or that were in a file that came and went unseen, show as absent cycles.
+- A logger may take back an unfinished line. A log that's cut back any further is read from the top.
 - A log is read at most 8 MB ahead of the slowest, and the rest waits on the disk.
 - Disagreements with fewer than `--context` cycles between them share an incident, and each kind of
   verdict is printed once for it.

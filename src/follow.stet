@@ -6,7 +6,7 @@ import file_details
 import io
 
 const chunk_size = 64 << 10
-const min_tail = 4096
+const finished_tail = 4096  // how much of the tail comes before the unfinished line
 const zero_bytes = ascii_set("\0")
 
 // One line of a log, with the newline that shows that its writer finished it.
@@ -80,7 +80,11 @@ pub fn Follower.read(edit self, handle: fn(Piece)) -> Bool {
   size = @files[0].file.read_at(@at - @tail.size, edit bytes)
   is_new_file = replace(edit @is_new_file, false)
   if not bytes[..size].starts_with(@tail) {
-    @finish(handle)
+    @drop_stump(handle)
+
+    // A logger may take back a line that a crash tore. Reading the lines before it again would look
+    // like a restarted count.
+    if not @tail.is_empty() and bytes[..size].starts_with(@tail) { return true }
     (@at, @tail) = (0, [])
     if not is_new_file { handle(:truncated) }
     return true
@@ -139,7 +143,7 @@ fn Follower.take_lines(edit self, bytes: [u8], handle: fn(Piece)) {
 
   @at += bytes.size - @tail.size
   @unfinished = bytes.size - start
-  @tail = copy bytes.last_items(max(min_tail, @unfinished))
+  @tail = copy bytes.last_items(finished_tail + @unfinished)
 }
 
 // Nothing but zeros lies between `at` and the last newline before it, or else `first`.
@@ -158,8 +162,10 @@ fn pass_on(bytes: [u8], start: Size, end: Size, handle: fn(Piece)) {
   handle(:line(Line { bytes: bytes[start..end] }))
 }
 
-// Gives up on the rest of an unfinished line.
-pub fn Follower.finish(edit self, handle: fn(Piece)) {
+// Gives up on an unfinished line, and goes back to where it began.
+pub fn Follower.drop_stump(edit self, handle: fn(Piece)) {
   if @unfinished > 0 { handle(:stump) }
+  @at -= @unfinished
+  @tail.truncate(@tail.size - @unfinished)
   @unfinished = 0
 }

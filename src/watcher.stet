@@ -148,7 +148,7 @@ fn Watcher.read(edit self, computer: Computer, is_finishing: Bool) {
   edit follower = @followers[Int(computer)]
   if follower.read(piece => deliver(edit @bench, computer, piece)) { return }
   if not is_finishing { return @bench.reach_end(computer) }
-  follower.finish(piece => deliver(edit @bench, computer, piece))
+  follower.drop_stump(piece => deliver(edit @bench, computer, piece))
   @bench.end_log(computer)
 }
 
