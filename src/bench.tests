@@ -57,6 +57,19 @@ test "a damaged line is reported in its place, and nobody is blamed for it" {
   ]
 }
 
+test "a record that's misnumbered as the next cycle isn't compared in place of the true one" {
+  whole = "@1 x=1;@2 x=2;@3 x=3;@4 x=4"
+  expect replay([whole, whole, "@1 x=1;@3 x=2;@3 x=3;@4 x=4"]) == [
+    "1 agreed",
+    "C's record of cycle 3 is out of sequence, and left out",
+    "C dropped out at cycle 2",
+    "2 agreed",
+    "C rejoined at cycle 3, having missed 1",
+    "3 agreed",
+    "4 agreed",
+  ]
+}
+
 test "a log is only read so far ahead of the others" {
   var bench = new_bench(read_ahead: 100)
   bench.add_lines(:a, "@1;@2")
