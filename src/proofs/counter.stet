@@ -1,4 +1,5 @@
-// What a Counter does with a whole reboot. Nothing calls these, but they're proved for all inputs.
+// What a Counter does with a whole reboot, or a corrupt number. Nothing calls these, but they're
+// proved for all inputs.
 part of counter
 
 // The count starts again from 0 and rises, for however long. It may lose lines, but fewer in all
@@ -43,4 +44,24 @@ pub fn survives_a_reboot(
 
   _ = counter.add(back)
   counter.add(next).any(finding => finding is :in_step(entry) and entry.cycle == back.cycle)
+}
+
+// One record has a corrupt number, which may be any number at all. It's never passed on, and the
+// records after it are, so it costs only its own cycle.
+pub fn survives_a_corrupt_number(
+  take counter: Counter,
+  before: Cycle,
+  corrupt: Record,
+  next: Record,
+  after: Record,
+) -> Bool {
+  proved require counter.position == :in_step(before) and counter.held is none
+  proved require corrupt.cycle != before + 1 and corrupt.boot == next.boot
+  proved require next.cycle == before + 2 and after.cycle == before + 3
+  claim result
+
+  if counter.add(corrupt).any(finding => finding is :in_step(_)) { return false }
+  if counter.add(next).any(finding => finding is :in_step(_)) { return false }
+  found = counter.add(after)
+  found.has(:in_step(next)) and found.has(:in_step(after))
 }
