@@ -39,7 +39,8 @@
 - A record that jumps ahead waits for the next one, or for `--patience`. If the count then goes on
   as before, the number was corrupt and the record is left out. Two such records in a row are
   believed, and the way back then looks like a restart.
-- If a log gives a cycle twice in a row, the first record counts.
+- If a log gives a cycle twice in a row, the first record counts. But in `100, 102, 102` the first
+  is taken for a misnumbered 101.
 - A record that comes after its cycle's verdict is counted as late, and is never compared.
 - A log is waited for however far behind it is, so long as it keeps giving records that aren't late.
 - While one log is silent, verdicts come `--patience` late, so that it's compared as soon as it's

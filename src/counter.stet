@@ -77,10 +77,11 @@ pub fn Counter.add(edit self, take entry: Record) -> List<Finding> {
     @position is :out_of_step(own) and own.stopped_at == before.stopped_at
   }
 
-  // A held record is only dropped if the next one, from the same boot, lands in the gap before it.
-  // Any other fall from it is a restart.
+  // A held record is only dropped if the next one, from the same boot, lands in the gap before it
+  // or leaves it just one cycle. Any other fall from it is a restart.
   claim if old @held is some(suspect) and (old @position).latest() is some(latest) {
-    if (old entry).boot == suspect.boot and latest < (old entry).cycle < suspect.cycle {
+    if (old entry).boot == suspect.boot
+        and (latest < (old entry).cycle < suspect.cycle or (old entry).cycle == latest + 2) {
       result.has(:noticed(:misnumbered(suspect.cycle)))
         and not passes_on(result, suspect)
         and (@position is :out_of_step(_)) == (old @position is :out_of_step(_))
@@ -140,11 +141,12 @@ pub fn Counter.release(edit self) -> Record? {
   entry
 }
 
-// Returns true if the count went on as if the suspect had never jumped, as in 100, 4197, 102.
+// Returns true if the count went on as if the suspect had never jumped, as in 100, 4197, 102, or
+// in 100, 102, 102.
 fn Counter.is_contradicted(self, suspect: Record, next: Record) -> Bool {
   next.boot == suspect.boot
     and @position.latest() is some(before)
-    and before < next.cycle < suspect.cycle
+    and (before < next.cycle < suspect.cycle or next.cycle - before == 2)
 }
 
 fn Position.latest(self) -> Cycle? {
