@@ -183,6 +183,18 @@ test "a record after a gap is compared even if no other follows it" {
   expect bench.after(5s).last() == "3 odd C"
 }
 
+test "a computer isn't lost for good when its log pauses just after a corrupt number" {
+  var bench = new_bench()
+  _ = bench.after(0s, "@1;@2", "@1;@2", "@1;@4098")
+  _ = bench.after(5s)
+  expect bench.after(1s, "@3;@4", "@3;@4", "@3;@4 x=9") == [
+    "C's record of cycle 4098 is out of sequence, and left out",
+    "C rejoined at cycle 3, having missed 1",
+    "3 agreed",
+    "4 odd C",
+  ]
+}
+
 test "a computer that's stuck, or on its own count, doesn't hold up the others" {
   var bench = new_bench()
   _ = bench.after(0s, "@8;@9", "@8;@9", "@8")
