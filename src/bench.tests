@@ -258,10 +258,15 @@ fn true_verdict(tick: Tick, present: [Computer]) -> Verdict {
   :disputed
 }
 
-fn play(ticks: [Tick], flushes: [Flush], patience: Duration, read_ahead: Size) -> List<Event> {
+fn play(
+  take logs: List<Deque<Text>>,
+  flushes: [Flush],
+  patience: Duration,
+  read_ahead: Size,
+) -> List<Event> {
   timing = Timing { lag: 1s, patience }
   var bench = Bench.new(bench_standard(), timing, Clock.monotonic(), read_ahead)
-  var logs = Computer.all.map(computer => log_of(ticks, computer)), found = List<Event>()
+  var found = List<Event>()
   for flush in flushes {
     bench.begin_turn(bench.now + 1s * flush.pause_seconds)
     for _ in 0..flush.lines {
@@ -297,7 +302,8 @@ test "however the logs flush, each cycle gets its true verdict, once" (
   ticks = [Tick { a: :low, b: :low, c: :low }] + later_ticks
   var judged = List<Int>(), late = Set<(Int, Computer)>(), compared = Set<(Int, Computer)>()
   read_ahead = if is_cramped { 150 } else { default_read_ahead }
-  for event in play(ticks, flushes, if is_patient { forever } else { 5s }, read_ahead) {
+  logs = Computer.all.map(computer => log_of(ticks, computer))
+  for event in play(logs, flushes, if is_patient { forever } else { 5s }, read_ahead) {
     if event is :noticed(computer, :late(cycle)) { late.add((cycle, computer)) }
     :judged(row, verdict) = event else continue
     present = Computer.all.filter(computer => row.record(computer) is not none)
@@ -317,4 +323,36 @@ test "however the logs flush, each cycle gets its true verdict, once" (
         == Int(tenths(tick.act(computer)) is not none)
     }
   }
+}
+
+// C's third record has the number `corrupt`, and its first flush ends there.
+test "however the logs flush, a corrupt number doesn't cost the records after it" (
+  flushes: List<Flush>,
+  corrupt: Cycle,
+) {
+  logs = Computer.all.map(computer => {
+    var lines = Deque<Text>()
+    for cycle in 1..=12 {
+      lines.push_back("@{if computer is :c and cycle == 3 { corrupt } else { cycle }} x={cycle}")
+    }
+
+    lines
+  })
+
+  first = [Flush { computer: :c, lines: 3, pause_seconds: 0 }]
+  var late = Set<Int>(), compared = Set<Int>()
+  for event in play(logs, first + flushes, 5s, default_read_ahead) {
+    match event {
+      :noticed(:c, :late(cycle)) => late.add(cycle)
+      :noticed(_, :count_restarted(cycle)) => expect cycle == corrupt
+      :noticed(_, _) => {}
+      :judged(row, verdict) => {
+        // The record itself is compared if the others get to its cycle during the pause.
+        expect row.cycle <= 12 and (not verdict.is_disagreement() or row.cycle == corrupt)
+        if row.record(:c) is not none { compared.add(row.cycle) }
+      }
+    }
+  }
+
+  expect every cycle in 4..=12 { compared.has(cycle) or late.has(cycle) }
 }

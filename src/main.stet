@@ -7,6 +7,7 @@ import sockets
 import system
 import ./align { Aligner }
 import ./bench { Bench }
+import ./counter { Counter }
 import ./pulse { Timing }
 import ./results { Results }
 import ./tolerance { Tolerance }
@@ -21,6 +22,9 @@ claim never uses Bench.advance except [watcher.Watcher.take_turn]
 claim never uses Bench.reach_end except [watcher.Watcher.read]
 claim never uses Bench.end_log except [watcher.Watcher.read]
 claim never uses files except [files.read, Results.create, Results.write, Results.finish]
+
+// Only a log's next record or its end can move its count, so a slow flush can't.
+claim never uses Counter.release except [Counter.add, Bench.end_log]
 
 // A write that fails ends the run, so the results never have a hole in them.
 claim before Results.write(_, _) { Results.write never failed }
