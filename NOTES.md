@@ -36,9 +36,11 @@
 - A count that falls has restarted. The computer rejoins when its count jumps to beyond where it
   stopped, by at least a cycle for each record that it has logged since. If its own count has passed
   that point, the jump also has to make up all that it fell.
-- A record that jumps ahead waits for the next one, or for `--patience`. If the count then goes on
-  as before, the number was corrupt and the record is left out. Two such records in a row are
-  believed, and the way back then looks like a restart.
+- A record that jumps ahead waits for the next one. If the count then goes on as before, the number
+  was corrupt and the record is left out. Two such records in a row are believed, and the way back
+  then looks like a restart.
+- If no record follows it for `--patience`, it's compared once another log gets to its cycle. Should
+  its number then prove corrupt, that verdict stands, but the computer stays in step.
 - If a log gives a cycle twice in a row, the first record counts. But in `100, 102, 102` the first
   is taken for a misnumbered 101.
 - A record that comes after its cycle's verdict is counted as late, and is never compared.

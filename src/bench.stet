@@ -32,6 +32,7 @@ pub type Bench {
 type Lane {
   pulse: Pulse,
   counter: Counter = Counter.new(),
+  lined_up_early: Cycle? = none,  // the counter's held record, if the aligner already has it
   arrivals: Deque<MonotonicTime> = Deque(),  // when each of its waiting records was read
   notices: Deque<WaitingNotice> = Deque(),
   waiting_bytes: Int = 0,
@@ -94,26 +95,37 @@ pub fn Bench.add_line(edit self, computer: Computer, line: [u8]) {
   parsed = record.parse(line) catch damage { return @notice(computer, :unreadable(damage)) }
   latest = parsed else return
   cycle = latest.cycle
+  lined_up = @lane(computer).lined_up_early.take()
   findings = @lane(computer).counter.add(latest)
   for finding in take findings {
     match take finding {
-      :in_step(entry) => @add_record(computer, entry)
+      :in_step(entry) => if entry.cycle != lined_up { @add_record(computer, entry) }
       :noticed(notice) => @notice(computer, notice)
     }
   }
 
   // Only a record that can still be compared is a sign of life. Otherwise a counter that's stuck,
   // or that started from 0 long after the others, would hold them up.
-  newest = @lane(computer).counter.held_cycle() else @aligner.queue(computer).last()?.cycle
-  if newest == cycle and not @aligner.has_passed(cycle) { @lane(computer).pulse.hear(@now) }
+  if @newest(computer) == cycle and not @aligner.has_passed(cycle) {
+    @lane(computer).pulse.hear(@now)
+  }
 }
 
-fn Bench.release_held(edit self, computer: Computer) {
+// The cycle of the log's latest record, if that's held or waiting.
+fn Bench.newest(self, computer: Computer) -> Cycle? {
+  @lane(computer).counter.held?.cycle else @aligner.queue(computer).last()?.cycle
+}
+
+// The record stays held, so that the log's next one can still show that its number was corrupt.
+fn Bench.line_up_held(edit self, computer: Computer) {
   claim before Aligner.add(_, giver, entry) {
-    giver == computer and last Counter.release returned some(held) and identical(entry, held)
+    giver == computer and identical((old self).lane(computer).counter.held, some(entry))
   }
 
-  if @lane(computer).counter.release() is some(entry) { @add_record(computer, entry) }
+  if @lane(computer).lined_up_early is not none { return }
+  entry = @lane(computer).counter.held else return
+  @lane(computer).lined_up_early = entry.cycle
+  @add_record(computer, entry)
 }
 
 fn Bench.add_record(edit self, computer: Computer, take entry: Record) {
@@ -137,12 +149,18 @@ pub fn Bench.notice(edit self, computer: Computer, take notice: Notice) {
 // Says that all that's been written to this log so far has been read.
 pub fn Bench.reach_end(edit self, computer: Computer) {
   @lane(computer).is_read_out = true
-  if @lane(computer).pulse.is_quiet(@now, @timing) { @release_held(computer) }
+
+  // A held record may be the last that a failing computer wrote, so it can't wait for ever. But
+  // until another log gets to its cycle, it would only get in the way of its own log's next ones.
+  cycle = @lane(computer).counter.held?.cycle else return
+  is_reached =
+    Computer.all.any(other => other != computer and @newest(other) is some(at) and at >= cycle)
+  if is_reached and @lane(computer).pulse.is_quiet(@now, @timing) { @line_up_held(computer) }
 }
 
 // Says that no more of this log will be read, so that no cycle waits for it.
 pub fn Bench.end_log(edit self, computer: Computer) {
-  @release_held(computer)
+  @line_up_held(computer)
   @lane(computer).has_ended = true
 }
 

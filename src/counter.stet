@@ -11,7 +11,7 @@ pub type Counter {
   boot: Text? = none,
   position: Position = :unknown,
   // A record that jumped ahead. It's held until the next one shows that its number wasn't corrupt.
-  held: Record? = none,
+  pub readonly held: Record? = none,
 }
   claim if @held is some(suspect) { @position.allows_jump_to(suspect.cycle) }
 
@@ -43,8 +43,6 @@ pub spec fn passes_on(findings: [Finding], entry: Record) -> Bool {
 }
 
 pub fn Counter.new() -> Counter { Counter {} }
-
-pub fn Counter.held_cycle(self) -> Cycle? { @held?.cycle }
 
 // A held record counts, since it's about to put the computer back in step.
 pub fn Counter.is_in_step(self) -> Bool { @held is not none or @position is not :out_of_step(_) }
@@ -131,8 +129,8 @@ pub fn Counter.add(edit self, take entry: Record) -> List<Finding> {
   found
 }
 
-// Believes the held record, if there is one, and returns it. Call this when no other is coming.
-pub fn Counter.release(edit self) -> Record? {
+// Believes the held record, if there is one, and returns it.
+fn Counter.release(edit self) -> Record? {
   claim identical(result, old @held) and @held is none
   claim @position == if result is some(entry) { :in_step(entry.cycle) } else { old @position }
 

@@ -16,15 +16,15 @@ import ./watcher { Plan }
 
 // There's no way around the functions whose claims keep the rules.
 claim never uses Bench.add_line except [watcher.deliver]
-claim never uses Aligner.add except [Bench.add_line, Bench.release_held]
+claim never uses Aligner.add except [Bench.add_line, Bench.line_up_held]
 claim never uses Aligner.next_row except [Bench.advance]
 claim never uses Bench.advance except [watcher.Watcher.take_turn]
 claim never uses Bench.reach_end except [watcher.Watcher.read]
 claim never uses Bench.end_log except [watcher.Watcher.read]
 claim never uses files except [files.read, Results.create, Results.write, Results.finish]
 
-// Only a log's next record or its end can move its count, so a slow flush can't.
-claim never uses Counter.release except [Counter.add, Bench.end_log]
+// Only a log's next record can move its count, so a slow flush can't.
+claim never uses Counter.add except [Bench.add_line]
 
 // A write that fails ends the run, so the results never have a hole in them.
 claim before Results.write(_, _) { Results.write never failed }
