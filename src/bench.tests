@@ -135,6 +135,14 @@ test "a computer that's on its own count isn't also called slow or silent" {
   expect bench.after(5s) == ["C dropped out at cycle 9", "9 agreed"]
 }
 
+test "a log that lags after its computer has been on its own count is reported" {
+  var bench = new_bench()
+  _ = bench.after(0s, "@8;@9", "@8;@9", "@8;@0")
+  _ = bench.after(2s, "@10;@11;@12", "@10;@11;@12", "@1")
+  expect bench.after(0s, "@13", "@13", "@11;@12").last() == "12 agreed"
+  expect bench.after(2s) == ["C lags: cycle 13 has waited 2.0s for it"]
+}
+
 test "a log that keeps coming is waited for, however far behind it is" {
   var bench = new_bench()
   _ = bench.after(0s, "@1;@2;@3;@4", "@1;@2;@3;@4")
