@@ -219,6 +219,36 @@ test "a computer that starts from 0 long after the others doesn't hold them up" 
   expect bench.after(1s, c: "@1") == ["C's record of cycle 1 came after the verdict", "901 agreed"]
 }
 
+type Habit = flushes | buffers | counts_alone
+
+test "whatever came before, the last word on a log says whether it lags" (
+  history: List<(Habit, Few)>,
+) {
+  var bench = new_bench(), story = bench.after(0s, "@1000", "@1000", "@1000")
+  var cycle = 1000, own_count = 0, buffer = ""
+  for (habit, seconds) in history + [(:flushes, 0), (:flushes, 0), (:buffers, 0), (:buffers, 2)] {
+    cycle += 1
+    buffer.add("@{if habit is :counts_alone { own_count } else { cycle }};")
+    own_count = if habit is :counts_alone { own_count + 1 } else { 0 }
+    flushed: Text = if habit is :buffers { "" } else { replace(edit buffer, "") }
+    story.append(bench.after(1s * seconds, "@{cycle}", "@{cycle}", flushed))
+  }
+
+  expect says_c_lags(story)
+  story.append(bench.after(0s, c: buffer) + bench.after(5s))
+  expect not says_c_lags(story)
+}
+
+fn says_c_lags(story: [Text]) -> Bool {
+  var lags = false
+  for line in story {
+    if line == "C has caught up" { expect replace(edit lags, false) }
+    if line.starts_with("C lags") or line.starts_with("C is silent") { lags = true }
+  }
+
+  lags
+}
+
 // The rest of this file plays a whole bench, with logs that flush at any time, and compares each
 // verdict with one that's worked out from what the computers really did in that cycle.
 
