@@ -291,10 +291,15 @@ fn Bench.check_pulses(edit self) {
   for computer in Computer.all {
     if not @lane(computer).is_read_out { continue }
     waited = @waited_for(computer)
-    change = @lane(computer).pulse.check(waited, @now, @timing) else continue
 
-    // A computer that's on its own count has been reported already, and isn't slow or silent.
-    if not @lane(computer).counter.is_in_step() { continue }
+    // A computer that's on its own count has been reported already, so it isn't called slow or
+    // silent. The others still have to go on without it.
+    if not @lane(computer).counter.is_in_step() {
+      _ = @lane(computer).pulse.falls_silent(waited, @now, @timing)
+      continue
+    }
+
+    change = @lane(computer).pulse.check(waited, @now, @timing) else continue
     if change is :caught_up {
       @notice(computer, :caught_up)
     } else if waited is some(time) and @aligner.next_cycle() is some(cycle) {

@@ -133,6 +133,8 @@ test "a computer that's on its own count isn't also called slow or silent" {
   var bench = new_bench()
   _ = bench.after(0s, "@8;@9", "@8;@9", "@8;@0")
   expect bench.after(5s) == ["C dropped out at cycle 9", "9 agreed"]
+  _ = bench.after(0s, "@10;@11", "@10;@11")
+  expect bench.after(2s, c: "@11").is_empty()
 }
 
 test "a log that lags after its computer has been on its own count is reported" {

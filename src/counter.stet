@@ -44,8 +44,7 @@ pub spec fn passes_on(findings: [Finding], entry: Record) -> Bool {
 
 pub fn Counter.new() -> Counter { Counter {} }
 
-// A held record counts, since it's about to put the computer back in step.
-pub fn Counter.is_in_step(self) -> Bool { @held is not none or @position is not :out_of_step(_) }
+pub fn Counter.is_in_step(self) -> Bool { @position is not :out_of_step(_) }
 
 // Takes the log's next record, and returns what can now be said about it and the one before.
 pub fn Counter.add(edit self, take entry: Record) -> List<Finding> {

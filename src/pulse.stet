@@ -29,25 +29,36 @@ pub fn Pulse.is_quiet(self, now: MonotonicTime, timing: Timing) -> Bool {
 }
 
 // `waited` is how long the next cycle has waited for this log, or none if it isn't waiting for it.
+// The change has to be reported, since it's only returned once.
 pub fn Pulse.check(edit self, waited: Duration?, now: MonotonicTime, timing: Timing) -> Change? {
-  // A log that's still giving records is never called silent, however far behind it is.
-  claim @is_silent
-    == (old @is_silent
-      or (waited is some(time) and time >= timing.patience and now - @heard_at >= timing.patience))
+  if @falls_silent(waited, now, timing) {
+    @lagged_at = now
+    return :silent
+  }
 
-  if waited is some(time) {
-    if time >= timing.patience and @is_quiet(now, timing) and not @is_silent {
-      (@lagged_at, @is_silent) = (now, true)
-      return :silent
-    }
-
-    if time >= timing.lag {
-      return if replace(edit @lagged_at, now) is none { :lags } else { none }
-    }
+  if waited is some(time) and time >= timing.lag {
+    return if replace(edit @lagged_at, now) is none { :lags } else { none }
   }
 
   // A log that flushes in bursts is briefly up to date after each, which isn't worth reporting.
   if @is_silent or now - (try @lagged_at) < timing.patience { return none }
   @lagged_at = none
   :caught_up
+}
+
+// Notes whether the log is silent, and returns true if that's new.
+pub fn Pulse.falls_silent(
+  edit self,
+  waited: Duration?,
+  now: MonotonicTime,
+  timing: Timing,
+) -> Bool {
+  // A log that's still giving records is never called silent, however far behind it is.
+  claim @is_silent
+    == (old @is_silent
+      or (waited is some(time) and time >= timing.patience and now - @heard_at >= timing.patience))
+
+  if @is_silent { return false }
+  @is_silent = waited is some(time) and time >= timing.patience and @is_quiet(now, timing)
+  @is_silent
 }
