@@ -3,8 +3,9 @@
 ## Open questions
 - **What do the logs look like?** SPEC.md doesn't say. A record is taken to be one line, such as
   `@1042 boot=3 mode=ASCENT pitch=1.25`, whose number is the bench's control cycle.
-- **Do two computers "agree" field by field, or as whole records?** As whole records, which blames
-  less. If A is alone on one field and B on another, no two agree, and nobody is blamed.
+- **Do two computers "agree" field by field, or as whole records?** As whole records. If A is alone
+  on one field and B on another, no two agree, and nobody is blamed. But if B and C agree, and A is
+  out of tolerance with B on one field and with C on another, A is blamed though it's alone on none.
 - **Does the whole bench restart during a watch?** If all three counts restart, nothing in the logs
   shows that they restarted together, so the new cycles are reported as left out, and the run can't
   pass. Each bench run needs its own logs and its own watcher. A run number in each record would
@@ -12,13 +13,29 @@
 - **Can a computer's number be wrong without ever falling back?** A log's first record is taken to
   have the bench's cycle, and so is a count that stands still or carries on after a reboot, and a
   restarted one that has lost as many lines as it fell. If any of these is really the computer's own
-  count, the logs can't show it, and that computer may be named as the odd one out.
+  count, that computer is compared with other cycles, and may be named as the odd one out in each.
+  Leaving out a count that doesn't jump when `boot` changes would be safer, but would lose a
+  computer that the bench waits for as it reboots. Logging only every tenth cycle is losing lines.
+- **Can a cycle number be corrupt?** One on its own is caught. But a number that's too high is
+  believed in a log's first or last record, or just before a reboot. It may get that computer blamed
+  once, and any records after it are left out, as if the count had restarted. One that's too low
+  within a restarted count can keep it from rejoining. A checksum in each record would catch these.
 - **Can a restarted count tick faster than the bench, or a logger write old records again?** Neither
   is expected. `100, 0, 1, 2, 101` could be that, or a restarted count that lost some lines. It's
-  taken for the second, which blames nobody. The computer is left out until its count jumps again.
+  taken for the second, which blames nobody. The computer is left out until its count jumps again,
+  which may be never. So is one whose log loses whole lines in a power cut, or is copied over in
+  place, since its records are read again and look just like a restarted count's.
 - **Does a logger begin with a newline, or a single word, after a crash?** That would make a line
   that was cut short look whole, and so like a wrong value. Only a checksum or an end mark in each
   record could tell. A line that runs into a record, a comment or a sentence is caught.
+- **Does each log only grow at its end, one file at a time?** If a logger sets aside space and fills
+  it later, as with mmap, a watch doesn't see what goes there, though `--once` does. And what's
+  flushed to a renamed file after the new one has a header is missed. Both show as absent cycles.
+- **Should a log that can't be read stop the watch?** It does, with exit code 2 and no summary, and
+  the cycles that were waiting get no verdict. It could count as silent instead, which would suit
+  logs that are on a network share.
+- **Should the watcher go on if nobody reads its output?** It waits, as under `| less`. Until then it
+  reads no log, so it may miss a rotation, and it doesn't act on Ctrl-C or SIGTERM.
 
 ## Rules that must always hold
 1. A log that's merely slow to flush is never accused of a wrong value.
@@ -54,6 +71,7 @@
   or that were in a file that came and went unseen, show as absent cycles.
 - A logger may take back an unfinished line. A log that's cut back any further is read from the top.
 - A log is read at most 8 MB ahead of the slowest, and the rest waits on the disk.
+- A line may be of any length, and takes some three times that in memory until it ends.
 - Disagreements with fewer than `--context` cycles between them share an incident, and each kind of
   verdict is printed once for it.
 - Lines that are left out are reported the 1st time, the 10th, the 100th and so on.

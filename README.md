@@ -55,7 +55,9 @@ It exits with 0 if all three agreed on every cycle, 1 if there was a disagreemen
 and 3 if nothing disagreed but some cycle lacked a record or some line was left out.
 
 ## What's proved, and what's tested
-The proofs hold for all records and any order of arrival. Each part says where they stop.
+The proofs hold for all records and any order of arrival. Each part says where they stop. They're
+all about the lines as they're logged, so a computer can still be blamed for a line that was torn
+but looks whole, or for a wrong cycle number that looks right. NOTES.md has those cases.
 
 **A slow log is never accused.**
 - A line is only taken once its newline is there, and it comes whole from one read of one file.
@@ -70,10 +72,11 @@ The proofs hold for all records and any order of arrival. Each part says where t
 - Once a count has fallen, other than back from one corrupt number, none of its records is compared
   until it jumps ahead, to beyond where the computer stopped.
 - Take a count that restarts from 0 and rises, losing fewer lines than it fell. However long it
-  runs, none of its records is compared. When it jumps to where the bench must be by then, it's
-  back in step from that record on.
-- Only tested: reading the number from a line, and when other kinds of restart rejoin. NOTES.md has
-  the ones that no log could show.
+  runs, none of its records is compared. When it jumps to where the bench must be by then, and logs
+  again, that record is accepted.
+- In a steady count, one corrupt number is rejected, whatever it is, and the next two records are
+  accepted. But if the log pauses just there for `--patience`, that record may be compared first.
+- Only tested: reading the number from a line, and when other kinds of restart rejoin.
 
 **Each cycle gets one verdict.**
 - Each cycle from the first to the last is on just one of the lines that are sent to verdicts.txt,
