@@ -34,7 +34,7 @@
 - **Should a log that can't be read stop the watch?** It does, with exit code 2 and no summary, and
   the cycles that were waiting get no verdict. It could count as silent instead, which would suit
   logs that are on a network share.
-- **Should the watcher go on if nobody reads its output?** It waits, as under `| less`. Until then it
+- **Should the watcher go on if nobody reads its output?** It waits, as under `| less`. Meanwhile it
   reads no log, so it may miss a rotation, and it doesn't act on Ctrl-C or SIGTERM.
 
 ## Rules that must always hold
