@@ -278,3 +278,60 @@ test "of two runs that start at once, only one gets the folder" with scenarios {
     expect codes.sorted() == [0, 2] and verdicts() == ["1 agreed", "2 agreed", "3 agreed"]
   })
 }
+
+// The cycles from `first` to `last`, each with its own number for a value.
+fn records(first: Int, last: Int, boot: Str = "boot=1 ") -> Text {
+  List.filled_by(last - first + 1, at => "@{first + at} {boot}x={first + at}\n").join("")
+}
+
+// Replays this log of C's beside two healthy ones of cycles 100 to 106. `printed` is all of the
+// output but the lines that say that there's nothing to report of A and B.
+fn expect_replay(c: Str, exit_code: Int, printed: [Str]) {
+  with_logs(records(100, 106), records(100, 106), c, () => {
+    last = printed.size - 1
+    healthy = "A: nothing to report\nB: nothing to report"
+    stdout = "{printed[..last].join("\n")}\n{healthy}\n{printed[last]}\n"
+    expect replay() == CommandResult { exit_code, stdout }
+  })
+}
+
+const seven_agreed = "cycles: 7 (agreed 7, odd one out 0, disputed 0, unchecked 0)"
+
+test "a wrong value is found after lines are sent again" with scenarios {
+  expect_replay(records(100, 103) + records(102, 106).replace("x=105", "x=0"), 1, [
+    "C logged cycle 102 again, and the repeat is left out",
+    "cycle 105: C is the odd one out (x), see incident-00000105.txt",
+    "incident-00000105.txt has 1 disagreement, up to cycle 105",
+    "cycles: 7 (agreed 6, odd one out 1, disputed 0, unchecked 0)",
+    "C: odd one out 1, records out of sequence 2",
+  ])
+}
+
+test "the lines that are sent again needn't be the latest" with scenarios {
+  expect_replay(records(100, 104) + records(101, 102) + records(105, 106), 3, [
+    "C logged cycle 101 again, and the repeat is left out",
+    seven_agreed,
+    "C: records out of sequence 2",
+  ])
+}
+
+test "a line that's sent again from before a reboot isn't another reboot" with scenarios {
+  again = records(101, 101) + records(103, 106, "boot=2 ")
+  expect_replay(records(100, 101) + records(103, 104, "boot=2 ") + again, 3, [
+    "C rebooted (boot 2)",
+    "C dropped out at cycle 102",
+    "C rejoined at cycle 103, having missed 1",
+    "C logged cycle 101 again, and the repeat is left out",
+    seven_agreed,
+    "C: absent 1, reboots 1, records out of sequence 3",
+  ])
+}
+
+test "a log that ends with repeats ends on the bench's count" with scenarios {
+  expect_replay(records(100, 103) + records(102, 103), 3, [
+    "C logged cycle 102 again, and the repeat is left out",
+    "C's log ends before cycle 104",
+    seven_agreed,
+    "C: absent 3, records out of sequence 2",
+  ])
+}
