@@ -396,3 +396,47 @@ test "however the logs flush, a corrupt number doesn't cost the records after it
 
   expect every cycle in 4..=12 { compared.has(cycle) or late.has(cycle) }
 }
+
+// One of C's records, after a pause. `resends` says how far back each line is that's sent after it.
+type Delivery { pause_seconds: Few, cycle: Few, boot: Bool, is_wrong: Bool, resends: List<Few> }
+
+// C's count may jump, fall, stick or reboot at any record.
+test "whatever a log holds, the lines that it sends again are reported and change nothing else" (
+  deliveries: List<Delivery>,
+) {
+  var plain = new_bench(), resending = new_bench()
+  var sent = List<Text>(), unreported = 0
+  for cycle, delivery in deliveries {
+    (pause, healthy) = (1s * delivery.pause_seconds, "@{cycle} x=false")
+    line = "@{cycle / 2 + delivery.cycle} boot={delivery.boot} x={delivery.is_wrong}"
+    sent.push(line)
+    again = delivery.resends.filter_map(back => sent.get(sent.size - 1 - back))
+    unreported += again.size
+    unreported -= extra_repeats(
+      plain.after(pause, healthy, healthy, line) + plain.after(pause),
+      resending.after(pause, healthy, healthy, line) + resending.after(pause, c: again.join(";")),
+    )
+  }
+
+  for computer in Computer.all {
+    plain.end_log(computer)
+    resending.end_log(computer)
+  }
+
+  expect extra_repeats(plain.story(), resending.story()) == unreported
+}
+
+// The stories have to be the same in all else.
+fn extra_repeats(plain: [Text], resending: [Text]) -> Int {
+  expect resending.filter(line => not line.contains("repeat"))
+    == plain.filter(line => not line.contains("repeat"))
+  resending.size - plain.size
+}
+
+test "a repeat is of one of the last 1,000 records, which repeats don't count toward" {
+  // The records in between count whether or not they have a boot.
+  (last, boot) = (each(1000, 1001), each(" boot=1", ""))
+  between = List.filled_by(last - 1, at => "@{at + 2}{boot}").join(";")
+  log = "@1 boot=1;@1 boot=1;{between};@1 boot=1"
+  expect replay(["", "", log]).has("C restarted its count at 1") == (last > 1000)
+}
