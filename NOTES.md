@@ -50,16 +50,19 @@
 - A tolerance is absolute, includes its limit, and is exact for the decimals as they're written.
   What isn't a number, such as `nan`, only matches the same text.
 - A field that only some of the records have is a difference.
-- A count that falls has restarted. The computer rejoins when its count jumps to beyond where it
-  stopped, by at least a cycle for each record that it has logged since. If its own count has passed
-  that point, the jump also has to make up all that it fell.
+- A record that has `boot`, and matches one of its log's last 1,000 records (repeats aside) letter
+  for letter, is a repeat. Spaces around the line don't count. It's left out as out of sequence, and
+  changes nothing else: it's no restart, reboot, confirmed jump or sign of life.
+- Any other fall of a count is a restart. The computer rejoins when its count jumps to beyond where
+  it stopped, by at least a cycle for each record that it has logged since. If its own count has
+  passed that point, the jump also has to make up all that it fell.
 - A record that jumps ahead waits for the next one. If the count then goes on as before, the number
   was corrupt and the record is left out. Two such records in a row are believed, and the way back
   then looks like a restart.
 - If no record follows it for `--patience`, it's compared once another log gets to its cycle. Should
   its number then prove corrupt, that verdict stands, but the computer stays in step.
 - If a log gives a cycle twice in a row, the first record counts. But in `100, 102, 102` the first
-  is taken for a misnumbered 101.
+  is taken for a misnumbered 101, unless the second is a repeat.
 - A record that comes after its cycle's verdict is counted as late, and is never compared.
 - A log is waited for however far behind it is, so long as it keeps giving records that aren't late.
 - While one log is silent, verdicts come `--patience` late, so that it's compared as soon as it's

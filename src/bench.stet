@@ -8,6 +8,7 @@ import ./counter { Counter, passes_on }
 import ./events { Event, Notice, are_in_order, are_voted_on }
 import ./pulse { Pulse, Timing }
 import ./record { Cycle, Record }
+import ./repeats { Recent }
 import ./vote { Standard }
 
 // How far one log is read ahead of the others. The rest of it waits on the disk.
@@ -31,6 +32,7 @@ pub type Bench {
 // What's known about one computer.
 type Lane {
   pulse: Pulse,
+  recent: Recent = Recent.new(),
   counter: Counter = Counter.new(),
   lined_up_early: Cycle? = none,  // the counter's held record, if the aligner already has it
   arrivals: Deque<MonotonicTime> = Deque(),  // when each of its waiting records was read
@@ -72,6 +74,18 @@ pub fn Bench.wants_lines(self, computer: Computer) -> Bool {
 
 fn Bench.is_full(self, computer: Computer) -> Bool { @lane(computer).waiting_bytes > @read_ahead }
 
+spec fn Bench.is_repeat(self, computer: Computer, entry: Record) -> Bool {
+  @lanes[Int(computer)].recent.is_repeat(entry)
+}
+
+spec fn Bench.is_unmoved(self, before: Bench) -> Bool {
+  identical(@aligner, before.aligner) and every at, lane in @lanes {
+    identical(lane.counter, before.lanes[at].counter)
+      and identical(lane.pulse, before.lanes[at].pulse)
+      and lane.lined_up_early == before.lanes[at].lined_up_early
+  }
+}
+
 pub fn Bench.add_line(edit self, computer: Computer, line: [u8]) {
   // A line goes through its own computer's counter, and only what that passes on is lined up.
   claim before Counter.add(counter, entry) {
@@ -85,8 +99,14 @@ pub fn Bench.add_line(edit self, computer: Computer, line: [u8]) {
     giver == computer and last Counter.add returned findings and passes_on(findings, entry)
   }
 
-  // A log isn't quiet if it has just given a record that's waiting to be compared.
+  // A repeat isn't lined up, doesn't move the count, and is no sign of life.
+  claim if record.parse(line) returns some(entry) and (old self).is_repeat(computer, entry) {
+    @is_unmoved(old self)
+  }
+
+  // A log isn't quiet if it has just given a new record that's waiting to be compared.
   claim if record.parse(line) returns some(entry)
+      and not (old self).is_repeat(computer, entry)
       and @aligner.waiting(computer).last()?.cycle == entry.cycle
       and @timing.patience > 0s {
     not @lane(computer).pulse.is_quiet(@now, @timing)
@@ -95,6 +115,7 @@ pub fn Bench.add_line(edit self, computer: Computer, line: [u8]) {
   parsed = record.parse(line) catch damage { return @notice(computer, :unreadable(damage)) }
   latest = parsed else return
   cycle = latest.cycle
+  if not @lane(computer).recent.add(latest) { return @notice(computer, :repeated(cycle)) }
   lined_up = @lane(computer).lined_up_early.take()
   findings = @lane(computer).counter.add(latest)
   for finding in take findings {
