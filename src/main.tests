@@ -335,3 +335,16 @@ test "a log that ends with repeats ends on the bench's count" with scenarios {
     "C: absent 3, records out of sequence 2",
   ])
 }
+
+test "any other fall is a restart, and a log that ends off the count has dropped out"
+    with scenarios {
+  no_boot = records(100, 103, boot: "") + records(102, 106, boot: "")
+  other_values = records(100, 103) + List.filled_by(5, at => "@{102 + at} boot=1 x=0\n").join("")
+  expect_replay(each(no_boot, other_values), 3, [
+    "C restarted its count at 102",
+    "C is off the bench's count, so its records are left out",
+    "C dropped out at cycle 104",
+    seven_agreed,
+    "C: absent 3, count restarts 1, records off the bench's count 5",
+  ])
+}
