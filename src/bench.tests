@@ -440,3 +440,14 @@ test "a repeat is of one of the last 1,000 records, which repeats don't count to
   log = "@1 boot=1;@1 boot=1;{between};@1 boot=1"
   expect replay(["", "", log]).has("C restarted its count at 1") == (last > 1000)
 }
+
+test "a log is said to end just when its last record is on the bench's count" (acts: List<Act>) {
+  ticks = ([Act.low] + acts + [Act.down]).map(c => Tick { a: :low, b: :low, c })
+  logs = Computer.all.map(computer => log_of(ticks, computer).into_list().join(";"))
+  story = replay([logs[0], logs[1], logs[2]])
+  last = ticks.find_last_where(tick => tenths(tick.c) is not none) else panic("the first is one")
+  missed = first_cycle + last + 1
+  goes_on = ticks[last..].any(tick => tick.c is :counts_alone)
+  expect story.has("C dropped out at cycle {missed}") == goes_on
+  expect story.has("C's log ends before cycle {missed}") == not goes_on
+}
