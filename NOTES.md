@@ -63,6 +63,8 @@
   its number then prove corrupt, that verdict stands, but the computer stays in step.
 - If a log gives a cycle twice in a row, the first record counts. But in `100, 102, 102` the first
   is taken for a misnumbered 101, unless the second is a repeat.
+- A log that stops short is said to end, unless it ends off the bench's count. Then its computer is
+  said to have dropped out.
 - A record that comes after its cycle's verdict is counted as late, and is never compared.
 - A log is waited for however far behind it is, so long as it keeps giving records that aren't late.
 - While one log is silent, verdicts come `--patience` late, so that it's compared as soon as it's

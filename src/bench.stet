@@ -365,6 +365,9 @@ fn Bench.follow(edit self, computer: Computer, row: Row) -> Notice? {
   }
 
   if was_absent { return none }
-  if lane.has_ended and not has_more { return :log_ended(row.cycle) }
+
+  // A jump back to the bench's count is believed if it's the log's last record.
+  is_on_count = lane.counter.is_in_step() or lane.counter.held is not none
+  if lane.has_ended and not has_more and is_on_count { return :log_ended(row.cycle) }
   if lane.last_judged is none { :absent_at_start(row.cycle) } else { :dropped_out(row.cycle) }
 }
