@@ -348,3 +348,15 @@ test "any other fall is a restart, and a log that ends off the count has dropped
     "C: absent 3, count restarts 1, records off the bench's count 5",
   ])
 }
+
+test "the summary has a log's lags, and the run still passes" with scenarios {
+  with_logs(steady, steady, "", () => {
+    process = start_command("a b c --out out")
+    wait(2s)
+    write_file("c", steady)
+    wait(1s)
+    process.signal(:int)
+    expect process.wait_for_exit(1s) == 0
+    expect process.stdout().ends_with("B: nothing to report\nC: lags 1\n")
+  })
+}
