@@ -74,3 +74,21 @@ test "a flood of notices is thinned out, and still counted" {
   ]
   expect report.finish().messages.contains("B: late records 150\n")
 }
+
+test "a computer's summary ends with how often it was said to lag, and to be silent" (
+  notices: List<(Computer, Notice)>,
+) {
+  var report = Report.new(bench_standard(), context: 1)
+  pages = report.add(notices.map(((computer, notice)) => Event.noticed(computer, notice)))
+  ending = report.finish().messages
+  for computer in Computer.all {
+    var expected = List<Text>()
+    for (words, name) in [("lags", "lags"), ("is silent", "silences")] {
+      count = pages.messages.lines().count(line => line.starts_with("{computer.label} {words}: "))
+      if count > 0 { expected.push(" {name} {count}") }
+      expect ending.lines()[1 + Int(computer)].contains(name) == (count > 0)
+    }
+
+    expect ending.lines()[1 + Int(computer)].ends_with(expected.join(","))
+  }
+}
