@@ -70,6 +70,8 @@
 - While one log is silent, verdicts come `--patience` late, so that it's compared as soon as it's
   back. While two are, verdicts wait until one is back or the watcher is stopped.
 - A log has caught up once it has gone for `--patience` without lagging.
+- A computer's line of the summary ends with `lags N` and `silences N`, which are how often each was
+  printed. A zero is omitted, and neither changes the exit code.
 - Logs are read from the top. Files that were rotated before the watcher started aren't read.
 - After a rename, the old file is read until the new one has something in it.
 - A line that's split by a rotation is left out. Lines that were emptied away before they were read,

@@ -56,6 +56,8 @@ type Totals {
   out_of_step: Count = 0,
   out_of_sequence: Count = 0,
   late: Count = 0,
+  lags: Count = 0,
+  silences: Count = 0,
 }
 
 spec fn Totals.has_left_out(self) -> Bool {
@@ -192,6 +194,8 @@ fn Totals.count(edit self, notice: Notice) -> Int? {
     :late(_) => return increment(edit @late)
     :rebooted(_) => @reboots += 1
     :count_restarted(_) => @count_restarts += 1
+    :lags(_, _) => @lags += 1
+    :silent(_, _) => @silences += 1
     else => {}
   }
 
@@ -261,6 +265,8 @@ fn Totals.summary(self, cycles: i128) -> Text {
     ("records out of sequence", @out_of_sequence),
     ("late records", @late),
     ("unreadable lines", @unreadable),
+    ("lags", @lags),
+    ("silences", @silences),
   ]
   parts = counts.filter(((_, count)) => count > 0).map(((name, count)) => "{name} {count}")
   if parts.is_empty() { "nothing to report" } else { parts.join(", ") }
