@@ -360,3 +360,7 @@ test "the summary has a log's lags, and the run still passes" with scenarios {
     expect process.stdout().ends_with("B: nothing to report\nC: lags 1\n")
   })
 }
+
+test "a byte-order mark doesn't cost a log its first line" with scenarios {
+  expect_replay("\u{feff}{records(100, 106)}", 0, [seven_agreed, "C: nothing to report"])
+}
