@@ -150,3 +150,29 @@ fn whole_records(file: Str) -> List<Text> {
   parts = file.split('\n').map(part => copy part)
   parts[..parts.size - 1].filter(part => part.starts_with("@"))
 }
+
+// Writes the text a few bytes at a time, reading after each, and returns the lines that come out.
+fn Follower.lines_from(edit self, text: Str, piece_size: Few) -> List<Text> {
+  var lines = List<Text>()
+  for bytes in text.bytes.chunks(piece_size) {
+    io.open_to_write("log").add(bytes)
+    @look()
+    while @read(piece => if piece is :line(_) { lines.push(describe(piece)) }) {}
+  }
+
+  lines
+}
+
+const mark = "\u{feff}"
+
+test "one byte-order mark is skipped at the start of each file, and no other is" (
+  files: List<(u8, Few, Bool)>,
+) {
+  var follower = following("")
+  for at, (number, piece_size, is_renamed) in files {
+    marks = Int(number) % 3
+    expect follower.lines_from("{mark.repeat(marks)}@{at}\n{mark}two\n", piece_size)
+      == ["{mark.repeat(max(marks - 1, 0))}@{at}", "{mark}two"]
+    if is_renamed { io.rename("log", "log.1") } else { empty_out("log") }
+  }
+}
