@@ -8,6 +8,7 @@ import io
 const chunk_size = 64 << 10
 const finished_tail = 4096  // how much of the tail comes before the unfinished line
 const zero_bytes = ascii_set("\0")
+const byte_order_mark = "\u{feff}"
 
 // One line of a log, with the newline that shows that its writer finished it.
 pub type Line { bytes: [u8] }
@@ -113,7 +114,8 @@ fn Follower.has_writer_moved_on(self) -> Bool {
 
 fn Follower.take_lines(edit self, bytes: [u8], handle: fn(Piece)) {
   proved require @tail.is_prefix_of(bytes)
-  spec first = old @tail.size - old @unfinished
+  spec is_at_mark = old @at == old @unfinished and bytes.starts_with(byte_order_mark)
+  spec first = if is_at_mark { byte_order_mark.size } else { old @tail.size - old @unfinished }
 
   // Each newline that's new ends one line, which begins where the one before it ended.
   claim pass_on.calls.size == bytes[first..].count_of('\n')
@@ -129,7 +131,8 @@ fn Follower.take_lines(edit self, bytes: [u8], handle: fn(Piece)) {
   claim @at == old @at + bytes.size - old @tail.size
   claim bytes.size - @unfinished >= first and is_line_start(bytes, first, bytes.size - @unfinished)
 
-  var start = @tail.size - @unfinished
+  is_at_top = @at == @unfinished
+  var start = if is_at_top { mark_size(bytes) } else { @tail.size - @unfinished }
   loop {
     invariant first <= start <= bytes.size and is_line_start(bytes, first, start)
     invariant pass_on.calls.size == bytes[first..start].count_of('\n')
@@ -144,6 +147,10 @@ fn Follower.take_lines(edit self, bytes: [u8], handle: fn(Piece)) {
   @at += bytes.size - @tail.size
   @unfinished = bytes.size - start
   @tail = copy bytes.last_items(finished_tail + @unfinished)
+}
+
+fn mark_size(top: [u8]) -> Size {
+  if top.starts_with(byte_order_mark) { byte_order_mark.size } else { 0 }
 }
 
 // Nothing but zeros lies between `at` and the last newline before it, or else `first`.
