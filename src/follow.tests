@@ -176,3 +176,14 @@ test "one byte-order mark is skipped at the start of each file, and no other is"
     if is_renamed { io.rename("log", "log.1") } else { empty_out("log") }
   }
 }
+
+test "a late flush to a renamed log is read, though the new one has a header" {
+  var follower = following("one\n")
+  io.rename("log", "log.1")
+  append("log", "# log opened\n")
+  _ = follower.news()
+  append("log.1", "two\n")
+  expect follower.news() == "two "
+  append("log", "three\n")
+  expect follower.news() == "(rotated) # log opened three "
+}
