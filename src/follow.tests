@@ -187,3 +187,41 @@ test "a late flush to a renamed log is read, though the new one has a header" {
   append("log", "three\n")
   expect follower.news() == "(rotated) # log opened three "
 }
+
+table Filler | line: Str {
+  comment    | "# log opened at @3000\n"
+  indented   | " \t# by the logger\r\n"
+  empty      | "\n"
+  blank      | " \r\n"
+  zeros      | "\0\0"
+}
+
+test "an old file is read until a newer one has more than comments and blank lines" (
+  newer_files: List<(Bool, List<Filler>)>,
+  piece_size: Few,
+) {
+  var follower = following("@0\n"), cycle = 0
+  io.rename("log", "log.1")
+  for (has_mark, fillers) in newer_files {
+    io.remove("log")
+    header = mark.repeat(Int(has_mark)) + fillers.map(filler => filler.line).join("")
+    for bytes in header.bytes.chunks(piece_size) {
+      io.open_to_write("log").add(bytes)
+      cycle += 1
+      append("log.1", "@{cycle}\n")
+      expect follower.news() == "@{cycle} "
+    }
+  }
+
+  append("log", "@")
+  expect follower.news().starts_with("(rotated) ")
+}
+
+test "a header may be longer than any chunk, and a damaged line ends it too" {
+  var follower = following("one\n")
+  io.rename("log", "log.1")
+  append("log", "#{"x".repeat(each(65_533, 65_534, 65_535, 200_000))}\n")
+  expect follower.news() == ""
+  append("log", "noise\n")
+  expect follower.news().ends_with("x noise ")
+}
