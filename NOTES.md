@@ -74,7 +74,7 @@
   printed. A zero is omitted, and neither changes the exit code.
 - Logs are read from the top. Files that were rotated before the watcher started aren't read.
 - One byte-order mark is skipped at the very start of any file.
-- After a rename, the old file is read until the new one has something in it.
+- After a rename, the old file is read until a newer one holds more than comments and blank lines.
 - A line that's split by a rotation is left out. Lines that were emptied away before they were read,
   or that were in a file that came and went unseen, show as absent cycles.
 - A logger may take back an unfinished line. A log that's cut back any further is read from the top.

@@ -103,13 +103,30 @@ pub fn Follower.read(edit self, handle: fn(Piece)) -> Bool {
   true
 }
 
-// A rotation may create the new file well before the writer stops using the old one.
+// A rotation may create the new file, with a header, well before the writer leaves the old one.
 fn Follower.has_writer_moved_on(self) -> Bool {
   for newer in 1..@files.size {
-    if @files[newer].file.size() > 0 { return true }
+    if has_more_than_comments(@files[newer].file) { return true }
   }
 
   false
+}
+
+// Blank lines don't count either, but an unfinished line does.
+fn has_more_than_comments(file: io.File) -> Bool {
+  var chunk = List.filled(chunk_size, u8(0)), at = 0, is_in_comment = false
+  loop {
+    size = file.read_at(at, edit chunk)
+    if at == 0 and byte_order_mark.bytes.starts_with(chunk[..size]) { return false }
+    start = if at == 0 { mark_size(chunk[..size]) } else { 0 }
+    for byte in chunk[start..size] {
+      if byte is '#' | '\n' { is_in_comment = byte == '#' }
+      if not is_in_comment and not byte.is_space() and byte != 0 { return true }
+    }
+
+    if size < chunk.size { return false }
+    at += size
+  }
 }
 
 fn Follower.take_lines(edit self, bytes: [u8], handle: fn(Piece)) {
