@@ -364,3 +364,18 @@ test "the summary has a log's lags, and the run still passes" with scenarios {
 test "a byte-order mark doesn't cost a log its first line" with scenarios {
   expect_replay("\u{feff}{records(100, 106)}", 0, [seven_agreed, "C: nothing to report"])
 }
+
+test "a watch goes on after a read has failed" with scenarios {
+  with_logs("", steady, steady, () => {
+    process = start_command("a b c --out out --lag 1m")
+    wait(1s)
+    main_host().edit_disk(disk => { disk.failing_calls = [3] })  // Each log is looked up first.
+    wait(1s)
+    write_file("a", steady)
+    wait(1s)
+    expect verdicts() == ["1 agreed", "2 agreed", "3 agreed"]
+    expect process.stdout() == "A's log can't be read: the system reported an error\n"
+    process.signal(:int)
+    expect process.wait_for_exit(1s) == 0
+  })
+}
