@@ -6,6 +6,7 @@ import server/scenarios {
   CommandResult, main_host, read_file, remove_file, run_command, set_disk_fault, start_command,
   wait, write_file,
 }
+import ./computer { Computer }
 
 fn with_logs(a: Str, b: Str, c: Str, scene: fn()) {
   scenarios.run(main, autostart: false, files: [("a", a), ("b", b), ("c", c)], scene)
@@ -377,5 +378,28 @@ test "a watch goes on after a read has failed" with scenarios {
     expect process.stdout() == "A's log can't be read: the system reported an error\n"
     process.signal(:int)
     expect process.wait_for_exit(1s) == 0
+  })
+}
+
+test "whichever log's last read fails, the rest is judged and summed up, as an error"
+    with scenarios {
+  (is_watch, call) = (each(false, true), each(0..40))
+  with_logs(steady, steady, steady, () => {
+    process = start_command("a b c --out out {if is_watch { "" } else { "--once" }}")
+    if is_watch { wait(1s) }
+    main_host().edit_disk(disk => { disk.failing_calls = [call] })
+    if is_watch { process.signal(:int) }
+    exit_code = process.wait_for_exit(1s)
+    main_host().edit_disk(disk => { disk.failing_calls = [] })
+
+    // The call that failed may instead have opened a log, or written the results.
+    for computer in Computer.all {
+      is_unread = process.stderr().contains("\"./{computer.name}\"")
+        and read_file("out/verdicts.txt") is not none
+      expect process.stdout().count("{computer.label}'s log can't be read: ") == Int(is_unread)
+      if not is_unread { continue }
+      expect exit_code == 2 and process.stdout().contains("cycles: 3 (agreed 3,")
+      expect verdicts().last() == "3 agreed{" absent={computer.label}".repeat(Int(not is_watch))}"
+    }
   })
 }
