@@ -31,9 +31,6 @@
 - **Does each log only grow at its end, one file at a time?** If a logger sets aside space and fills
   it later, as with mmap, a watch doesn't see what goes there, though `--once` does. And what's
   flushed to a renamed file after the new one has a header is missed. Both show as absent cycles.
-- **Should a log that can't be read stop the watch?** It does, with exit code 2 and no summary, and
-  the cycles that were waiting get no verdict. It could count as silent instead, which would suit
-  logs that are on a network share.
 - **Should the watcher go on if nobody reads its output?** It waits, as under `| less`. Meanwhile it
   reads no log, so it may miss a rotation, and it doesn't act on Ctrl-C or SIGTERM.
 
@@ -78,6 +75,10 @@
 - A line that's split by a rotation is left out. Lines that were emptied away before they were read,
   or that were in a file that came and went unseen, show as absent cycles.
 - A logger may take back an unfinished line. A log that's cut back any further is read from the top.
+- A failed read is reported once, until a read works again. The log counts as one that isn't
+  growing, and is tried again from the same place, even if it has been rotated since.
+- If a read fails after Ctrl-C or under `--once`, the rest is judged without that log and summed up,
+  and the exit code is 2. If the last record that was read had jumped ahead, it isn't believed.
 - A log is read at most 8 MB ahead of the slowest, and the rest waits on the disk.
 - A line may be of any length, and takes some three times that in memory until it ends.
 - Disagreements with fewer than `--context` cycles between them share an incident, and each kind of

@@ -40,7 +40,7 @@ type Lane {
   waiting_bytes: Int = 0,
   last_judged: Cycle? = none,  // the latest cycle whose row had this computer's record
   is_absent: Bool = false,
-  is_read_out: Bool = false,  // whether this turn reached the end of what's been written
+  is_read_out: Bool = false,  // whether this turn reached the end of what can be read
   has_ended: Bool = false,
 }
 
@@ -167,7 +167,7 @@ pub fn Bench.notice(edit self, computer: Computer, take notice: Notice) {
   @lane(computer).waiting_bytes += item_weight
 }
 
-// Says that all that's been written to this log so far has been read.
+// Says that all of this log that can be read for now has been.
 pub fn Bench.reach_end(edit self, computer: Computer) {
   @lane(computer).is_read_out = true
 
@@ -184,6 +184,10 @@ pub fn Bench.end_log(edit self, computer: Computer) {
   @line_up_held(computer)
   @lane(computer).has_ended = true
 }
+
+// The same, for a log whose rest can't be read. A held record isn't believed, since the rest might
+// have shown that its number was corrupt.
+pub fn Bench.abandon_log(edit self, computer: Computer) { @lane(computer).has_ended = true }
 
 pub fn Bench.have_all_logs_ended(self) -> Bool {
   claim result == every computer: Computer { @lane(computer).has_ended }

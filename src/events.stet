@@ -39,6 +39,7 @@ pub type Notice =
   | silent(waiting: Cycle, waited: Duration)
   | caught_up
   | cannot_open(reason: Text)
+  | cannot_read(reason: Text)
   | rotated
   | truncated
   | rebooted(boot: Text)
@@ -65,6 +66,7 @@ pub table Notice.sentence(self, label: Str) -> Text {
   :silent(cycle, time)     | _ => "{label} is silent: cycle {cycle} has waited {seconds(time)} for it"
   :caught_up               | _ => "{label} has caught up"
   :cannot_open(reason)     | _ => "{label}'s log can't be opened yet: {reason}"
+  :cannot_read(reason)     | _ => "{label}'s log can't be read: {reason}"
   :rotated                 | _ => "{label}'s log was rotated"
   :truncated               | _ => "{label}'s log was cut back, and is being read from the top"
   :rebooted(boot)          | _ => "{label} rebooted (boot {boot})"

@@ -73,6 +73,11 @@ pub fn Follower.read(edit self, handle: fn(Piece)) -> Bool {
 
   claim Follower.take_lines.calls.size <= 1
 
+  // After a failure, the next read carries on from the same place.
+  claim if fails {
+    identical(self, old self) and Follower.take_lines never called
+  }
+
   if @files.is_empty() { return false }
 
   // This is asked before the read, so that the read sees the last of what went to the old file.

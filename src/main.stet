@@ -21,6 +21,7 @@ claim never uses Aligner.next_row except [Bench.advance]
 claim never uses Bench.advance except [watcher.Watcher.take_turn]
 claim never uses Bench.reach_end except [watcher.Watcher.read]
 claim never uses Bench.end_log except [watcher.Watcher.read]
+claim never uses Bench.abandon_log except [watcher.Watcher.read]
 claim never uses files except [files.read, Results.create, Results.write, Results.finish]
 
 // Only a log's next record can move its count, so a slow flush can't.

@@ -1,4 +1,5 @@
 // The loop that carries lines from the logs to the bench, and its events to the results.
+import io
 import sockets { SignalQueue }
 import system { FsError }
 import ./alarm { Alarm }
@@ -31,7 +32,8 @@ type Watcher {
   bench: Bench,
   report: Report,
   results: Results,
-  troubles: [FsError?; 3] = [none, none, none],  // why each log couldn't be opened last time
+  troubles: [FsError?; 3] = [none, none, none],        // why each log couldn't be opened last time
+  read_failures: [io.Error?; 3] = [none, none, none],  // and why it couldn't be read
 }
   // The bench, the report and verdicts.txt have all reached the same cycle.
   claim identical(@results.lines, @report.lines) and @results.last_cycle() == @report.last
@@ -42,6 +44,7 @@ pub fn run(plan: Plan, out: Path, signals: SignalQueue) -> Outcome {
   // There's only an outcome once every log has been read to its end, and the results are saved.
   claim if succeeds {
     last Bench.have_all_logs_ended returned true
+      and check_all_read returned _
       and Results.finish returned _
       and last Report.outcome returned outcome
       and result == outcome
@@ -62,7 +65,16 @@ pub fn run(plan: Plan, out: Path, signals: SignalQueue) -> Outcome {
   watcher.results.write(watcher.report.finish())
   watcher.results.finish()
   if not watcher.bench.have_all_logs_ended() { fail Interrupted {} }
+  check_all_read(watcher.read_failures)
   watcher.report.outcome()
+}
+
+fn check_all_read(read_failures: [io.Error?]) {
+  claim succeeds == read_failures.all(failure => failure is none)
+
+  for failure in read_failures {
+    if failure is some(e) { fail e }
+  }
 }
 
 fn open_logs(plan: Plan) -> List<Follower> {
@@ -138,15 +150,32 @@ fn Watcher.take_turn(edit self, is_finishing: Bool) {
 }
 
 fn Watcher.read(edit self, computer: Computer, is_finishing: Bool) {
-  // A log is only said to be at its end just after a read of that log has found so.
+  // A log is only said to be at its end just after a read of that log has found so, or has failed.
   claim before Follower.read(log, _) { identical(log, (old self).followers[Int(computer)]) }
-  claim before Bench.reach_end(_, ended) { ended == computer and last Follower.read returned false }
+  claim before Bench.reach_end(_, ended) {
+    ended == computer and (last Follower.read returned false or Follower.read failed)
+  }
+
   claim before Bench.end_log(_, ended) {
     is_finishing and ended == computer and last Follower.read returned false
   }
 
+  claim before Bench.abandon_log(_, ended) {
+    is_finishing and ended == computer and Follower.read failed
+  }
+
+  // A failure doesn't end the turn, and is remembered until a read works.
+  claim succeeds and (@read_failures[Int(computer)] is none) == (Follower.read never failed)
+
   edit follower = @followers[Int(computer)]
-  if follower.read(piece => deliver(edit @bench, computer, piece)) { return }
+  was_readable = @read_failures[Int(computer)].take() is none
+  has_more = follower.read(piece => deliver(edit @bench, computer, piece)) catch e {
+    if was_readable { @bench.notice(computer, :cannot_read("{e.reason}")) }
+    @read_failures[Int(computer)] = e
+    return if is_finishing { @bench.abandon_log(computer) } else { @bench.reach_end(computer) }
+  }
+
+  if has_more { return }
   if not is_finishing { return @bench.reach_end(computer) }
   follower.drop_stump(piece => deliver(edit @bench, computer, piece))
   @bench.end_log(computer)
