@@ -403,3 +403,32 @@ test "whichever log's last read fails, the rest is judged and summed up, as an e
     }
   })
 }
+
+test "a log that's copied over in place, in pieces, costs its computer nothing" with scenarios {
+  boot = each("boot=1 ", "")
+  whole = records(100, 3099, boot)
+  with_logs(whole, whole, records(100, 2999, boot) + "@30", () => {
+    process = start_command("a b c --out out --lag 1m")
+    for size in [0, 1000, 20_000, whole.size] {
+      wait(1s)
+      write_file("c", whole[..size])
+    }
+
+    process.signal(:int)
+    expect process.wait_for_exit(1s) == 0 and verdicts().size == 3000
+    expect process.stdout().ends_with("C: nothing to report\n")
+  })
+}
+
+test "a computer rejoins after its log loses its last lines" with scenarios {
+  boot = each("boot=1 ", "")
+  whole = records(100, 3099, boot)
+  with_logs(whole, whole, records(100, 2999, boot), () => {
+    process = start_command("a b c --out out --lag 1m")
+    wait(1s)
+    write_file("c", records(100, 2989, boot) + records(3010, 3099, boot).replace("x=3050", "x=0"))
+    process.signal(:int)
+    expect process.wait_for_exit(1s) == 1 and verdicts().has("3050 odd=C fields=x")
+    expect process.stdout().ends_with("C: odd one out 1, absent 10\n")
+  })
+}
