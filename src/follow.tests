@@ -225,3 +225,82 @@ test "a header may be longer than any chunk, and a damaged line ends it too" {
   append("log", "noise\n")
   expect follower.news().ends_with("x noise ")
 }
+
+type Mishap = grow(Few) | lose_lines(Few) | begin_copy(is_new_file: Bool) | copy_some(Few) | read
+
+// The logger's true log is `text`, and the file has its first `written` bytes.
+test "however a log is copied or loses its last lines, each line comes out once, and none is torn" (
+  has_mark: Bool,
+  mishaps: List<Mishap>,
+) {
+  var follower = following(""), text = mark.repeat(Int(has_mark)), written = 0, cycle = 0
+  var seen = List<Text>(), owed = List<Text>()
+  for mishap in mishaps {
+    match mishap {
+      :grow(lines) => for _ in 0..lines {
+        cycle += 1
+        text.add("@{cycle}\n")
+      }
+      :lose_lines(lines) => {
+        // A line that's torn and then lost would rightly be reported.
+        io.open_to_write("log").add(text.bytes[written..])
+        follower.collect(edit seen, edit owed)
+        for _ in 0..lines { text.truncate(text.find_last('@') else break) }
+        written = text.size
+        io.open_to_write("log").resize(written)
+      }
+      :begin_copy(is_new_file) => {
+        if is_new_file { io.remove("log") }
+        empty_out("log")
+        written = 0
+      }
+      :copy_some(size) => {
+        piece = text.bytes[written..].first_items(size)
+        io.open_to_write("log").add(piece)
+        written += piece.size
+      }
+      :read => follower.collect(edit seen, edit owed)
+    }
+  }
+
+  io.open_to_write("log").add(text.bytes[written..] + "@9999\n".bytes)
+  follower.collect(edit seen, edit owed)
+  expect seen == owed
+}
+
+// Reads the log. Each whole line that it has now is owed, unless it already was.
+fn Follower.collect(edit self, edit seen: List<Text>, edit owed: List<Text>) {
+  @look()
+  while @read(piece => if piece is :line(_) | :stump { seen.push(describe(piece)) }) {}
+  for line in whole_records(io.read("log").utf8_lossy().trim_prefix(mark)) {
+    owed.push_unique(line)
+  }
+}
+
+fn numbered(count: Int) -> Text { List.filled_by(count, at => "@{at}\n").join("") }
+
+test "a log of any length may lose 1,000 lines, and one that loses more is read from the top" {
+  (size, lost) = (each(1002, 9000), each(1000, 1001))
+  var follower = following(numbered(size))
+  empty_out("log")
+  append("log", "{numbered(size - lost)}@new\n")
+  expect follower.news().count("@") == if lost == 1000 { 1 } else { size - lost + 1 }
+}
+
+test "a log that differs on any line before its last 1,000 is read from the top" {
+  var follower = following(numbered(9000))
+  changed = each(0, 1, 5000, 5001, 5002, 7999)
+  empty_out("log")
+  _ = follower.news()
+  append("log", numbered(9000).replace("@{changed}\n", "@other\n"))
+  expect follower.news().count("@") == 9000
+}
+
+test "a log that has lost lines may lose 1,000 more" {
+  var follower = following(numbered(9000))
+  for kept in [8000, 7001] {
+    io.open_to_write("log").resize(numbered(kept).size)
+    append("log", "@new{kept}\n")
+    expect follower.news().count("@") == 1
+  }
+}
