@@ -74,7 +74,13 @@
 - After a rename, the old file is read until a newer one holds more than comments and blank lines.
 - A line that's split by a rotation is left out. Lines that were emptied away before they were read,
   or that were in a file that came and went unseen, show as absent cycles.
-- A logger may take back an unfinished line. A log that's cut back any further is read from the top.
+- If a log is emptied, cut back or replaced, and comes back the same from its top but for at most
+  its last 1,000 lines, reading carries on from the first line that differs. The cut or rotation is
+  reported, but the lines that were already read aren't reported or counted again.
+- A log that differs any earlier is read from the top. If its first 2,000 lines are the same, that
+  may only show a little later: one line later for each 2,000 that were the same.
+- An unfinished line that goes from a log is reported once another line takes its place, or the run
+  ends. It isn't reported if it comes back, or if it began like the line that was already read there.
 - A failed read is reported once, until a read works again. The log counts as one that isn't
   growing, and is tried again from the same place, even if it has been rotated since.
 - If a read fails after Ctrl-C or under `--once`, the rest is judged without that log and summed up,

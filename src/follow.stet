@@ -4,6 +4,7 @@
 // cycles, and would then look like a wrong value.
 import file_details
 import io
+import ./copies { Copies }
 
 const chunk_size = 64 << 10
 const finished_tail = 4096  // how much of the tail comes before the unfinished line
@@ -23,6 +24,7 @@ pub fn Line.text(self) -> [u8] {
 pub type Piece =
   | line(Line)
   | stump  // A line was left unfinished. Its last value may be cut short, so it's never passed on.
+  | copied(number: Int)  // The line with this number has been passed on before.
   | rotated
   | truncated
 
@@ -37,6 +39,7 @@ pub type Follower {
   tail: List<u8> = [],
   unfinished: Int = 0,  // how many of those are a line that has yet to end
   is_new_file: Bool = false,
+  copies: Copies = Copies.new(),
 }
   claim 0 <= @unfinished <= @tail.size <= @at
   claim not @tail[@tail.size - @unfinished..].has('\n')
@@ -86,17 +89,21 @@ pub fn Follower.read(edit self, handle: fn(Piece)) -> Bool {
   size = @files[0].file.read_at(@at - @tail.size, edit bytes)
   is_new_file = replace(edit @is_new_file, false)
   if not bytes[..size].starts_with(@tail) {
-    @drop_stump(handle)
+    @set_stump_aside(handle)
 
-    // A logger may take back a line that a crash tore. Reading the lines before it again would look
-    // like a restarted count.
+    // A logger may take back a line that a crash tore, and then the rest needn't be read again.
     if not @tail.is_empty() and bytes[..size].starts_with(@tail) { return true }
-    (@at, @tail) = (0, [])
+    @rewind()
     if not is_new_file { handle(:truncated) }
     return true
   }
 
   @take_lines(bytes[..size], handle)
+  if @copies.is_other_log() {
+    @rewind()
+    return true
+  }
+
   if size == bytes.size { return true }
   if not is_superseded { return false }
 
@@ -106,6 +113,11 @@ pub fn Follower.read(edit self, handle: fn(Piece)) -> Bool {
   @is_new_file = true
   handle(:rotated)
   true
+}
+
+fn Follower.rewind(edit self) {
+  (@at, @tail, @unfinished) = (0, [], 0)
+  @copies.rewind()
 }
 
 // A rotation may create the new file, with a header, well before the writer leaves the old one.
@@ -122,7 +134,7 @@ fn has_more_than_comments(file: io.File) -> Bool {
   var chunk = List.filled(chunk_size, u8(0)), at = 0, is_in_comment = false
   loop {
     size = file.read_at(at, edit chunk)
-    if at == 0 and byte_order_mark.bytes.starts_with(chunk[..size]) { return false }
+    if at == 0 and is_within_mark(chunk[..size]) { return false }
     start = if at == 0 { mark_size(chunk[..size]) } else { 0 }
     for byte in chunk[start..size] {
       if byte is '#' | '\n' { is_in_comment = byte == '#' }
@@ -141,7 +153,7 @@ fn Follower.take_lines(edit self, bytes: [u8], handle: fn(Piece)) {
 
   // Each newline that's new ends one line, which begins where the one before it ended.
   claim pass_on.calls.size == bytes[first..].count_of('\n')
-  claim before pass_on(from, start, end, _) {
+  claim before pass_on(from, start, end, _, _) {
     from == bytes
       and first <= start < end <= bytes.size
       and pass_on.calls.size == bytes[first..start].count_of('\n')
@@ -162,7 +174,7 @@ fn Follower.take_lines(edit self, bytes: [u8], handle: fn(Piece)) {
     // If a log is emptied under a writer that doesn't append, the system fills the gap with zeros.
     start = bytes.skip(start, zero_bytes)
     length = bytes[start..].find('\n') else break
-    pass_on(bytes, start, start + length + 1, handle)
+    pass_on(bytes, start, start + length + 1, edit @copies, handle)
     start += length + 1
   }
 
@@ -175,6 +187,8 @@ fn mark_size(top: [u8]) -> Size {
   if top.starts_with(byte_order_mark) { byte_order_mark.size } else { 0 }
 }
 
+fn is_within_mark(top: [u8]) -> Bool { byte_order_mark.bytes.starts_with(top) }
+
 // Nothing but zeros lies between `at` and the last newline before it, or else `first`.
 spec fn is_line_start(bytes: [u8], first: Int, at: Int) -> Bool {
   require 0 <= first <= at <= bytes.size
@@ -185,15 +199,29 @@ spec fn is_line_start(bytes: [u8], first: Int, at: Int) -> Bool {
     or (bytes[at - 1] == 0 and is_line_start(bytes, first, at - 1))
 }
 
-fn pass_on(bytes: [u8], start: Size, end: Size, handle: fn(Piece)) {
+fn pass_on(bytes: [u8], start: Size, end: Size, edit copies: Copies, handle: fn(Piece)) {
   proved require start < end <= bytes.size and bytes[start..end].find('\n') == end - start - 1
 
-  handle(:line(Line { bytes: bytes[start..end] }))
+  match copies.add(bytes[start..end]) {
+    :new => {
+      if copies.give_up_stump() { handle(:stump) }
+      handle(:line(Line { bytes: bytes[start..end] }))
+    }
+    :copied(number) => handle(:copied(number))
+    :to_read_again => {}
+  }
 }
 
-// Gives up on an unfinished line, and goes back to where it began.
+// Gives up on any unfinished line, since no more will be read.
 pub fn Follower.drop_stump(edit self, handle: fn(Piece)) {
-  if @unfinished > 0 { handle(:stump) }
+  @set_stump_aside(handle)
+  if @copies.give_up_stump() { handle(:stump) }
+}
+
+// Goes back to where an unfinished line began. It isn't reported yet, as a copy may bring it back.
+fn Follower.set_stump_aside(edit self, handle: fn(Piece)) {
+  is_line = @unfinished > 0 and not is_within_mark(@tail)
+  if is_line and @copies.add_stump(@tail.last_items(@unfinished)) { handle(:stump) }
   @at -= @unfinished
   @tail.truncate(@tail.size - @unfinished)
   @unfinished = 0

@@ -17,6 +17,7 @@ fn Follower.news(edit self) -> Text {
 table describe(piece: Piece) -> Text {
   :line(line) => line.text().utf8_lossy()
   :stump      => "(stump)"
+  :copied(_)  => "(copied)"
   :rotated    => "(rotated)"
   :truncated  => "(truncated)"
 }
@@ -65,13 +66,15 @@ test "a log that's emptied is read from the top, even if it has grown back" {
   empty_out("log")
   again = each("", "@8 x=8\n", "@8 x=8\n@9 x=9\n")
   append("log", again)
-  expect follower.news() == "(stump) (truncated) {again.replace("\n", " ")}"
+  var seen = follower.news()
+  follower.drop_stump(piece => seen.add("{describe(piece)} "))
+  expect seen == "(truncated) (stump) {again.replace("\n", " ")}"
 }
 
 test "a torn line of any length can be taken back, but doesn't hide that a log was emptied" {
   torn = "x".repeat(each(1, 4095, 4096, 4097, 100_000))
   var follower = following("one\n{torn}")
-  (start, news) = each(("one", "(stump) two "), ("uno", "(stump) (truncated) uno two "))
+  (start, news) = each(("one", "(stump) two "), ("uno", "(truncated) (stump) uno two "))
   empty_out("log")
   append("log", "{start}\ntwo\n")
   expect follower.news() == news
@@ -303,4 +306,25 @@ test "a log that has lost lines may lose 1,000 more" {
     append("log", "@new{kept}\n")
     expect follower.news().count("@") == 1
   }
+}
+
+test "a log that ends partway through a line is only torn if that line is new" {
+  (ending, stumps) = each(("@2 x", 0), ("@3 x", 1))
+  var follower = following("@1 x=1\n@2 x=2\n")
+  empty_out("log")
+  append("log", "@1 x=1\n{ending}")
+  var seen = follower.news()
+  follower.drop_stump(piece => seen.add(describe(piece)))
+  expect seen == "(truncated) (copied) {"(stump)".repeat(stumps)}"
+}
+
+test "each torn line that's taken back is reported, even with no whole line between them" {
+  var follower = following("@1\n@2 x"), seen = ""
+  for ending in ["@3 x", "@4\n"] {
+    io.open_to_write("log").resize(3)
+    append("log", ending)
+    seen.add(follower.news())
+  }
+
+  expect seen == "(stump) (stump) @4 "
 }

@@ -190,6 +190,7 @@ fn deliver(edit to: Bench, computer: Computer, piece: Piece) {
   match piece {
     :line(line) => to.add_line(computer, line.text())
     :stump => to.notice(computer, :unreadable(:unfinished))
+    :copied(_) => {}
     :rotated => to.notice(computer, :rotated)
     :truncated => to.notice(computer, :truncated)
   }
