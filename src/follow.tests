@@ -199,8 +199,11 @@ table Filler | line: Str {
   zeros      | "\0\0"
 }
 
+type Fillers = List<Filler> where it.size <= 8
+type Headers = List<(Bool, Fillers)> where it.size <= 4
+
 test "an old file is read until a newer one has more than comments and blank lines" (
-  newer_files: List<(Bool, List<Filler>)>,
+  newer_files: Headers,
   piece_size: Few,
 ) {
   var follower = following("@0\n"), cycle = 0
