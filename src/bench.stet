@@ -167,6 +167,11 @@ pub fn Bench.notice(edit self, computer: Computer, take notice: Notice) {
   @lane(computer).waiting_bytes += item_weight
 }
 
+// Says that a copy of this log has got as far as this line, which was read before.
+pub fn Bench.hear_copy(edit self, computer: Computer, line_number: Int) {
+  @lane(computer).pulse.hear_copy(line_number, @now)
+}
+
 // Says that all of this log that can be read for now has been.
 pub fn Bench.reach_end(edit self, computer: Computer) {
   @lane(computer).is_read_out = true

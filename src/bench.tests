@@ -221,6 +221,16 @@ test "a computer that starts from 0 long after the others doesn't hold them up" 
   expect bench.after(1s, c: "@1") == ["C's record of cycle 1 came after the verdict", "901 agreed"]
 }
 
+test "a log that's copied again and again, with no new record, doesn't hold up the others" {
+  var bench = new_bench(), story = bench.after(0s, "@1;@2", "@1;@2", "@1")
+  for copies in 1..=6 {
+    for line_number in 1..=copies { bench.hear_copy(:c, line_number) }
+    story.append(bench.after(1s))
+  }
+
+  expect story.last() == "2 agreed"
+}
+
 type Habit = flushes | buffers | counts_alone
 
 test "whatever came before, the last word on a log says whether it lags" (

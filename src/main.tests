@@ -432,3 +432,18 @@ test "a computer rejoins after its log loses its last lines" with scenarios {
     expect process.stdout().ends_with("C: odd one out 1, absent 10\n")
   })
 }
+
+test "a copy is waited for however long it takes, unless it stalls" with scenarios {
+  (pause, exit_code) = each((4s, 0), (6s, 3))
+  with_logs(records(1, 5), records(1, 5), records(1, 4), () => {
+    process = start_command("a b c --out out")
+    wait(1s)
+    for last in 1..=5 {
+      write_file("c", records(1, last))
+      wait(pause)
+    }
+
+    process.signal(:int)
+    expect process.wait_for_exit(1s) == exit_code
+  })
+}

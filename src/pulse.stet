@@ -8,6 +8,8 @@ pub data Timing {
 pub type Pulse {
   heard_at: MonotonicTime,
   lagged_at: MonotonicTime? = none,  // when it last lagged, unless it has caught up since
+  // How many lines the first copy since the last record has reached, or none once a second begins.
+  copied: Int? = 0,
   pub readonly is_silent: Bool = false,
 }
 
@@ -21,7 +23,17 @@ pub fn Pulse.hear(edit self, now: MonotonicTime) {
     @is_quiet(later, timing) == (later - now >= timing.patience)
   }
 
-  (@heard_at, @is_silent) = (now, false)
+  (@heard_at, @is_silent, @copied) = (now, false, 0)
+}
+
+// A long log may take more than the patience to be copied, so it's waited for as the copy goes on.
+// Only one copy counts, or a log that's copied again and again would hold up the others for ever.
+pub fn Pulse.hear_copy(edit self, line_number: Int, now: MonotonicTime) {
+  if not @is_silent and @copied is some(reached) and line_number > reached {
+    (@heard_at, @copied) = (now, line_number)
+  } else {
+    @copied = none
+  }
 }
 
 pub fn Pulse.is_quiet(self, now: MonotonicTime, timing: Timing) -> Bool {

@@ -190,7 +190,7 @@ fn deliver(edit to: Bench, computer: Computer, piece: Piece) {
   match piece {
     :line(line) => to.add_line(computer, line.text())
     :stump => to.notice(computer, :unreadable(:unfinished))
-    :copied(_) => {}
+    :copied(number) => to.hear_copy(computer, number)
     :rotated => to.notice(computer, :rotated)
     :truncated => to.notice(computer, :truncated)
   }
