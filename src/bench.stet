@@ -99,6 +99,11 @@ pub fn Bench.add_line(edit self, computer: Computer, line: [u8]) {
     giver == computer and last Counter.add returned findings and passes_on(findings, entry)
   }
 
+  // Every record that has a boot is remembered, whatever else becomes of it.
+  claim if record.parse(line) returns some(entry) and entry.boot is not none {
+    @is_repeat(computer, entry)
+  }
+
   // A repeat isn't lined up, doesn't move the count, and is no sign of life.
   claim if record.parse(line) returns some(entry) and (old self).is_repeat(computer, entry) {
     @is_unmoved(old self)
