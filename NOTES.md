@@ -1,47 +1,28 @@
 # Notes
 
 ## Open questions
-- **What do the logs look like?** SPEC.md doesn't say. A record is taken to be one line, such as
-  `@1042 boot=3 mode=ASCENT pitch=1.25`, whose number is the bench's control cycle.
-- **Do two computers "agree" field by field, or as whole records?** As whole records. If A is alone
-  on one field and B on another, no two agree, and nobody is blamed. But if B and C agree, and A is
-  out of tolerance with B on one field and with C on another, A is blamed though it's alone on none.
-- **Does the whole bench restart during a watch?** If all three counts restart, nothing in the logs
-  shows that they restarted together, so the new cycles are reported as left out, and the run can't
-  pass. Each bench run needs its own logs and its own watcher. A run number in each record would
-  lift that.
-- **Can a computer's number be wrong without ever falling back?** A log's first record is taken to
-  have the bench's cycle, and so is a count that stands still or carries on after a reboot, and a
-  restarted one that has lost as many lines as it fell. If any of these is really the computer's own
-  count, that computer is compared with other cycles, and may be named as the odd one out in each.
-  Leaving out a count that doesn't jump when `boot` changes would be safer, but would lose a
-  computer that the bench waits for as it reboots. Logging only every tenth cycle is losing lines.
-- **Can a cycle number be corrupt?** One on its own is caught. But a number that's too high is
-  believed in a log's first or last record, or just before a reboot. It may get that computer blamed
-  once, and any records after it are left out, as if the count had restarted. One that's too low
-  within a restarted count can keep it from rejoining. A checksum in each record would catch these.
-- **Can a restarted count tick faster than the bench, or a logger write old records again?** Neither
-  is expected. `100, 0, 1, 2, 101` could be that, or a restarted count that lost some lines. It's
-  taken for the second, which blames nobody. The computer is left out until its count jumps again,
-  which may be never. So is one whose log loses whole lines in a power cut, or is copied over in
-  place, since its records are read again and look just like a restarted count's.
-- **Does a logger begin with a newline, or a single word, after a crash?** That would make a line
-  that was cut short look whole, and so like a wrong value. Only a checksum or an end mark in each
-  record could tell. A line that runs into a record, a comment or a sentence is caught.
-- **Does each log only grow at its end, one file at a time?** If a logger sets aside space and fills
-  it later, as with mmap, a watch doesn't see what goes there, though `--once` does. And what's
-  flushed to a renamed file after the new one has a header is missed. Both show as absent cycles.
-- **Should the watcher go on if nobody reads its output?** It waits, as under `| less`. Meanwhile it
-  reads no log, so it may miss a rotation, and it doesn't act on Ctrl-C or SIGTERM.
+- **Is a new file under the log's name a copy too, if it begins the same?** It's taken to be, so
+  that `rm` and then `cp` loses no computer. The price is that a restart which begins a new file with
+  just the old file's lines isn't seen.
+- **Which is a copy's "first new line"?** The first that differs from the line that was read at that
+  place. Old lines that come after it have been sent again, so without `boot` they're a restart.
+  Passing over those too could hide a real one.
+- **Should a slow copy be waited for?** It is, so that it changes no verdict, and the other two logs
+  wait with it. A copy that stalls for `--patience` is a silence. Only one copy between two records
+  is waited for, and none of a log that's already silent.
+- **Can a read hang, as on a hard NFS mount?** Only a read that fails is dealt with. One that never
+  returns holds up the whole watcher.
 
 ## Rules that must always hold
 1. A log that's merely slow to flush is never accused of a wrong value.
-2. Only records from the same cycle are compared.
+2. Only records from the same cycle are compared, apart from the limits in README.md.
 3. Each cycle gets one verdict.
 4. A computer is blamed only when the other two agree and it differs from both.
 5. Every disagreement is saved with the cycles around it, and names the odd one out if there is one.
 6. A computer that drops out or reboots doesn't stop the other two from being compared, and it's
    compared again when it rejoins.
+7. Lines that are sent or copied again, within those limits, never change a verdict.
+8. Trouble reading one log never stops the other two from being compared.
 
 ## Other rules
 - A tolerance is absolute, includes its limit, and is exact for the decimals as they're written.
@@ -80,13 +61,14 @@
 - A log that differs any earlier is read from the top. If its first 2,000 lines are the same, that
   may only show a little later: one line later for each 2,000 that were the same.
 - An unfinished line that goes from a log is reported once another line takes its place, or the run
-  ends. It isn't reported if it comes back, or if it began like the line that was already read there.
+  ends. It isn't if it comes back, or if it may be the start of a line that was already read there.
 - A failed read is reported once, until a read works again. The log counts as one that isn't
   growing, and is tried again from the same place, even if it has been rotated since.
 - If a read fails after Ctrl-C or under `--once`, the rest is judged without that log and summed up,
   and the exit code is 2. If the last record that was read had jumped ahead, it isn't believed.
 - A log is read at most 8 MB ahead of the slowest, and the rest waits on the disk.
-- A line may be of any length, and takes some three times that in memory until it ends.
+- A line takes some three times its length in memory until it ends. Of a log's last 1,000 records,
+  those that have `boot` stay in memory.
 - Disagreements with fewer than `--context` cycles between them share an incident, and each kind of
   verdict is printed once for it.
 - Lines that are left out are reported the 1st time, the 10th, the 100th and so on.

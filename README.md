@@ -21,7 +21,8 @@ Build it with `stet release -o out/onevote`, and try it on the sample logs:
     C: absent 3, reboots 1, count restarts 1, records off the bench's count 2
 
 Without `--once` it follows the logs as they grow, and as they're renamed, removed or emptied. It
-waits for one that doesn't exist yet. Ctrl-C or SIGTERM makes it judge what's left and sum up.
+waits for one that doesn't exist yet, and keeps trying one that can't be read. Ctrl-C or SIGTERM
+makes it judge what's left and sum up.
 
 | Option | |
 |-|-|
@@ -38,7 +39,8 @@ A record is one line: `@`, the bench's cycle number, and fields with spaces betw
     @1042 boot=3 mode=ASCENT pitch=1.25
 
 Names and values can't hold a space, `=`, `@` or `#`. The field `boot` is optional and isn't
-compared, and a change in it is a reboot. Blank lines and lines that begin with `#` are skipped.
+compared, and a change in it is a reboot. Blank lines and lines that begin with `#` are skipped, and
+so is a byte-order mark at the start of a file.
 
 ## The results
 events.txt has what was printed. Each incident-N.txt has all three computers' lines for the cycles
@@ -54,23 +56,41 @@ around a disagreement, and the values that differ. verdicts.txt has a line for e
 It exits with 0 if all three agreed on every cycle, 1 if there was a disagreement, 2 for an error,
 and 3 if nothing disagreed but some cycle lacked a record or some line was left out.
 
+## Limits
+- **Lines that are sent again** are left out as repeats if they have `boot`, and match one of their
+  log's last 1,000 records letter for letter. Any other fall of a count is a restart.
+- **A log that's copied over or cut back** carries on from its first new line, if it comes back the
+  same from its top but for at most its last 1,000 lines. Otherwise it's read from the top, where
+  old lines look like a restart.
+- So a restart isn't seen if it writes the very same lines, with the same `boot` or as a new log.
+- Agreement is between whole records, even where that blames a computer that's alone on no field.
+- The logs can't settle these, which may get a computer blamed or left out: a wrong count that never
+  falls; a restart hidden by lost or sparse lines; a corrupt number that's first, last, just before
+  a reboot or within a restarted count; and a torn line that looks whole.
+- The bench mustn't wait for a rebooting computer, and no count may tick faster than the bench's.
+- Preallocated logs need `--once`, and rotations that pass unseen show as absent cycles.
+- Output that nobody reads makes the watcher wait, and so does a read that hangs.
+- Lines may be any length, so long ones take more memory.
+- Each bench run needs its own watcher.
+
 ## What's proved, and what's tested
 The proofs hold for all records and any order of arrival. Each part says where they stop. They're
 all about the lines as they're logged, so a computer can still be blamed for a line that was torn
-but looks whole, or for a wrong cycle number that looks right. NOTES.md has those cases.
+but looks whole, or for a wrong cycle number that looks right, as in the limits above.
 
 **A slow log is never accused.**
 - A line is only taken once its newline is there, and it comes whole from one read of one file.
 - A cycle is only judged without a log if that log has gone past it, is no longer being read, or has
-  just been read to its end and has given no record that could be compared for `--patience`.
+  just been read as far as it can be and has given no record that could be compared for
+  `--patience`.
 - Nobody is blamed in a cycle that any log lacks.
 - Only tested: finding the end of a file, following rotations, noticing that a line was cut short
   and run into the next, and that a record that jumps ahead is also a sign of life.
 
 **Only records of the same cycle are compared.**
 - Records are only compared if they have the same cycle number.
-- Once a count has fallen, other than back from one corrupt number, none of its records is compared
-  until it jumps ahead, to beyond where the computer stopped.
+- Once a count has fallen, other than by a repeat or back from one corrupt number, none of its
+  records is compared until it jumps ahead, to beyond where the computer stopped.
 - Take a count that restarts from 0 and rises, losing fewer lines than it fell. However long it
   runs, none of its records is compared. When it jumps to where the bench must be by then, and logs
   again, that record is accepted.
@@ -99,7 +119,13 @@ but looks whole, or for a wrong cycle number that looks right. NOTES.md has thos
   which fields differ is proved, but showing them is only tested.
 
 **The other two go on when a computer drops out.** It's proved that a log that has ended holds
-nobody up. Going on without a silent one is only tested.
+nobody up, and that a failed read neither ends the watch nor loses the place in its log. Going on
+without a silent or unreadable log is only tested.
+
+**Lines that are sent or copied again change no verdict.**
+- A record is a repeat just when it has `boot` and matches one of its log's last 1,000, repeats
+  aside. A repeat isn't lined up, doesn't move its computer's count, and is no sign of life.
+- Only tested: reporting repeats, and all that's said of copies, which are known by a 64-bit hash.
 
 **A run passes just when all three agreed on every cycle,** there was at least one, and no line was
 reported as left out. It ends as a disagreement just when some verdict is one. It has neither result
@@ -110,9 +136,9 @@ Everything else is only tested, such as the notices, the summary, signals, and t
 It isn't proved that the program finishes, or that it never panics. Overflow, some indexes, and that
 the clock never goes back are checked at run time, and a failed check stops the run.
 
-The tests compare whole benches with a model while logs flush at random times, rotate a log at
-random, and cut the power as results are saved. test/live.py runs the built program beside three
-real writers.
+The tests compare whole benches with a model while logs flush at random times, rotate, copy and
+resend logs at random, fail reads, and cut the power as results are saved. test/live.py runs the
+built program beside three real writers, and test/loggers.py on a long log that's copied.
 
 Three logs of a million cycles each, 410 MB in all, took 3 seconds and 13 MB of memory.
 
