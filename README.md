@@ -87,10 +87,11 @@ but looks whole, or for a wrong cycle number that looks right, as in the limits 
 - Only tested: finding the end of a file, following rotations, noticing that a line was cut short
   and run into the next, and that a record that jumps ahead is also a sign of life.
 
-**Only records of the same cycle are compared.**
+**Only records of the same cycle are compared.** A "count" here is what's left of a log without its
+repeats and copied lines.
 - Records are only compared if they have the same cycle number.
-- Once a count has fallen, other than by a repeat or back from one corrupt number, none of its
-  records is compared until it jumps ahead, to beyond where the computer stopped.
+- Once a count has fallen, other than back from one corrupt number, none of its records is compared
+  until it jumps ahead, to beyond where the computer stopped.
 - Take a count that restarts from 0 and rises, losing fewer lines than it fell. However long it
   runs, none of its records is compared. When it jumps to where the bench must be by then, and logs
   again, that record is accepted.

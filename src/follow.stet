@@ -108,7 +108,7 @@ pub fn Follower.read(edit self, handle: fn(Piece)) -> Bool {
   if not is_superseded { return false }
 
   // The place is kept, in case the new file is a longer copy of the old one. If it isn't, the next
-  // read finds that the tail differs, and starts from the top.
+  // read finds that the tail differs, and checks from the top whether it's a shorter one.
   _ = @files.pop_front()
   @is_new_file = true
   handle(:rotated)
