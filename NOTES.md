@@ -2,8 +2,8 @@
 
 ## Open questions
 - **Is a new file under the log's name a copy too, if it begins the same?** It's taken to be, so
-  that `rm` and then `cp` loses no computer. The price is that a restart which begins a new file with
-  just the old file's lines isn't seen.
+  that `rm` and then `cp` loses no computer. The price is that a restart which begins a new file
+  with just the old file's lines isn't seen.
 - **Which is a copy's "first new line"?** The first that differs from the line that was read at that
   place. Old lines that come after it have been sent again, so without `boot` they're a restart.
   Passing over those too could hide a real one.
