@@ -1,33 +1,40 @@
 # Notes
 
 ## Open questions
-- **Is a new file under the log's name a copy too, if it begins the same?** It's taken to be, so
-  that `rm` and then `cp` loses no computer. The price is that a restart which begins a new file
-  with just the old file's lines isn't seen.
-- **Which is a copy's "first new line"?** The first that differs from the line that was read at that
-  place. Old lines that come after it have been sent again, so without `boot` they're a restart.
-  Passing over those too could hide a real one.
-- **Should a slow copy be waited for?** It is, so that it changes no verdict, and the other two logs
-  wait with it. A copy that stalls for `--patience` is a silence. Only one copy between two records
-  is waited for, and none of a log that's already silent.
-- **Can a read hang, as on a hard NFS mount?** Only a read that fails is dealt with. One that never
-  returns holds up the whole watcher.
+- **Does a field take a rule in a cycle that only one computer logged?** It does, since that record
+  wasn't left out. So does one in a record that's still waiting when a signal cuts the run short.
+- **May a rules file hold bytes that aren't UTF-8?** Only in a comment, such as a degree sign from an
+  old editor. Anywhere else they make a bad line.
+- **Are `a*` and `a**` one pattern given twice?** No, only the same text is. The later one is
+  reported as unused.
 
 ## Rules that must always hold
 1. A log that's merely slow to flush is never accused of a wrong value.
 2. Only records from the same cycle are compared, apart from the limits in README.md.
 3. Each cycle gets one verdict.
-4. A computer is blamed only when the other two agree and it differs from both.
+4. A computer is blamed only when, by the options and the rules file, the other two agree and it
+   differs from both.
 5. Every disagreement is saved with the cycles around it, and names the odd one out if there is one.
 6. A computer that drops out or reboots doesn't stop the other two from being compared, and it's
    compared again when it rejoins.
 7. Lines that are sent or copied again, within those limits, never change a verdict.
-8. Trouble reading one log never stops the other two from being compared.
+8. Trouble reading one log never stops the other two from being compared, unless a read hangs.
+9. Whether two values agree is exact for the decimals as written, and never depends on which computer
+   gave which.
+10. Each field's counts match the verdicts, and its widest gap is never understated.
 
 ## Other rules
-- A tolerance is absolute, includes its limit, and is exact for the decimals as they're written.
-  What isn't a number, such as `nan`, only matches the same text.
-- A field that only some of the records have is a difference.
+- A `--tolerance` is absolute. A rule's may also be a percentage of the larger magnitude, or go the
+  shortest way round. Each includes its limit.
+- What isn't a number, such as `nan`, only matches the same text, and has no gap. Nor is anything a
+  number that has over 5,000 digits, or whose last digit's place is beyond 1e5000 or 1e-5000.
+- A field that only some of the records have is a difference, unless it's ignored.
+- A field takes the first rule that matches its whole name. `boot` takes none, and nor does a field
+  that `--tolerance` or `--ignore` names.
+- An incident shows a `within` rule with its numbers as they were written, and single spaces.
+- Every summary writes fields.txt, even that of a run that's cut short or couldn't read a log.
+- A field's widest gap is between two numbers that disagreed, even if two that agreed were further
+  apart. With `wrap`, it's the shortest way round.
 - A record that has `boot`, and matches one of its log's last 1,000 records (repeats aside) letter
   for letter, is a repeat. Spaces around the line don't count. It's left out as out of sequence, and
   changes nothing else: it's no restart, reboot, confirmed jump or sign of life.
@@ -58,6 +65,10 @@
 - If a log is emptied, cut back or replaced, and comes back the same from its top but for at most
   its last 1,000 lines, reading carries on from the first line that differs. The cut or rotation is
   reported, but the lines that were already read aren't reported or counted again.
+- A new file under the log's name counts as such a copy, so a restart that begins one with just the
+  old lines isn't seen. Old lines that come after the first that differs have been sent again.
+- A slow copy is waited for, and the other two logs wait with it. One that stalls for `--patience` is
+  a silence. Only one copy between two records is waited for, and none of a log that's already silent.
 - A log that differs any earlier is read from the top. If its first 2,000 lines are the same, that
   may only show a little later: one line later for each 2,000 that were the same.
 - An unfinished line that goes from a log is reported once another line takes its place, or the run
