@@ -2,12 +2,9 @@
 // written, so 1.1 is within 0.1 of 1.0, though it wouldn't be in floating point.
 part proofs/tolerance
 
-import big { Integer, Nat }
+import big
 import decimal { Written }
-
-// This is beyond any float, even one of 128 bits, and keeps a corrupt value such as 1e999999999
-// from filling memory. Anything larger or finer isn't a number.
-const max_digits = 5000
+import ./number { Number, Scale, max_digits, unit, value_of }
 
 // How many of a tolerance's digits the quick comparison keeps. That leaves an Int room for values
 // some 1e13 times as large.
@@ -21,29 +18,8 @@ pub type Tolerance {
 }
   claim value_of(@text) == @exact.value() and is_near(@exact.value(), @rough, @grid)
 
-// The value is `units` times ten to the power of `scale`.
-type Number { units: Integer, scale: Scale }
-type Scale = Int where -max_digits <= it <= max_digits
-
 const max_rough = 1_000_000_000_000_000_000
 type Rough = Int where -max_rough < it < max_rough
-
-// The number that a text spells, as a count of the finest unit that there is, 1e-5000.
-spec fn value_of(text: Str) -> Int? {
-  written = try decimal.split(text)
-  digits = written.whole.bytes + written.fraction.bytes
-  scale = written.exponent - written.fraction.size
-  if digits.size > max_digits or not -max_digits <= scale <= max_digits { return none }
-  magnitude = value_of_digits(digits, 10) * unit(scale)
-  if written.is_negative { -magnitude } else { magnitude }
-}
-
-// Ten to the power of `scale`, as such a count.
-spec fn unit(scale: Int) -> Int {
-  claim result > 0
-
-  big.power(10, scale + max_digits)
-}
 
 pub spec fn is_within(tolerance: Str, first: Str, second: Str) -> Bool {
   value_of(tolerance) is some(limit)
@@ -57,9 +33,8 @@ pub fn Tolerance.read(text: Str) -> Tolerance? {
   claim if result is some(tolerance) { tolerance.text == text }
 
   exact = try Number.read(text)
-  if exact.units.negative { return none }
-  size = exact.units.magnitude.decimal().size
-  grid = (exact.scale + size - rough_digits).clamp(-max_digits, max_digits)
+  if exact.is_negative() { return none }
+  grid = (exact.scale + exact.digit_count() - rough_digits).clamp(-max_digits, max_digits)
   Tolerance { text, exact, grid, rough: try read_roughly(text, grid) }
 }
 
@@ -127,27 +102,5 @@ fn Tolerance.covers_exactly(self, first: Str, second: Str) -> Bool {
 
   x = Number.read(first) else return false
   y = Number.read(second) else return false
-  scale = min(min(x.scale, y.scale), @exact.scale)
-  (x_units, y_units, limit) = (x.units_at(scale), y.units_at(scale), @exact.units_at(scale))
-  proof units_decide(limit.value(), x_units.value(), y_units.value(), unit(scale))
-  x_units.sub(y_units).abs().compare(limit) <= 0
-}
-
-fn Number.read(text: Str) -> Number? {
-  claim result?.value() == value_of(text)
-
-  written = try decimal.split(text)
-  magnitude = try Nat.parse_decimal(written.digits(), max_digits)
-  Number {
-    units: Integer.from_sign_and_magnitude(written.is_negative, magnitude),
-    scale: try Scale.of(written.scale()),
-  }
-}
-
-fn Number.units_at(self, scale: Scale) -> Integer {
-  require scale <= @scale
-  claim result.value() * unit(scale) == @value()
-
-  proof big.exponents_add(10, @scale - scale, scale + max_digits)
-  @units.mul(Integer.from_int(10).pow(@scale - scale))
+  x.gap_to(y).is_at_most(@exact)
 }

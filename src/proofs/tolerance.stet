@@ -1,16 +1,9 @@
 // Why the quick and the exact comparison both give the true answer.
 part of tolerance
 
-spec fn Number.value(self) -> Int { @units.value() * unit(@scale) }
-
 // The value is less than one of the grid's units away from this many of them.
 spec fn is_near(value: Int, units: Int, grid: Int) -> Bool {
   (units - 1) * unit(grid) < value < (units + 1) * unit(grid)
-}
-
-proof fn units_decide(limit: Int, x: Int, y: Int, size: Int) {
-  require size > 0
-  claim (-limit <= x - y <= limit) == (-(limit * size) <= x * size - y * size <= limit * size)
 }
 
 // The digits after the first few add less than 1 to the last of those.
