@@ -50,18 +50,61 @@ fn Number.units_at(self, scale: Scale) -> Integer {
 
 pub fn Number.is_negative(self) -> Bool { @units.negative }
 
+pub fn Number.is_positive(self) -> Bool { @units.sign() > 0 }
+
 pub fn Number.digit_count(self) -> Size { @units.magnitude.decimal().size }
 
 pub fn Number.is_at_most(self, other: Number) -> Bool {
   claim result == (@value() <= other.value())
 
-  scale = min(@scale, other.scale)
-  @units_at(scale).compare(other.units_at(scale)) <= 0
+  (x, y) = in_same_units(self, other)
+  x.compare(y) <= 0
 }
 
+pub spec fn gap_between(x: Int, y: Int) -> Int { (x - y).abs() }
+
 pub fn Number.gap_to(self, other: Number) -> Number {
-  claim result.value() == (@value() - other.value()).abs()
+  claim result.value() == gap_between(@value(), other.value())
 
   scale = min(@scale, other.scale)
   Number { units: @units_at(scale).sub(other.units_at(scale)).abs(), scale }
+}
+
+pub spec fn gap_round(turn: Int, x: Int, y: Int) -> Int {
+  require turn > 0
+
+  one_way = gap_between(x, y) % turn
+  min(one_way, turn - one_way)
+}
+
+// The shortest way round a circle on which `turn` is the same place as 0.
+pub fn Number.gap_round_to(self, other: Number, turn: Number) -> Number {
+  proved require turn.value() > 0
+  claim result.value() == gap_round(turn.value(), @value(), other.value())
+
+  gap = @gap_to(other)
+  scale = min(gap.scale, turn.scale)
+  circle = turn.units_at(scale)
+  one_way = (gap.units_at(scale).div_rem_floor(circle) else panic("a turn isn't 0")).remainder
+  other_way = circle.sub(one_way)
+  Number { units: if one_way.compare(other_way) <= 0 { one_way } else { other_way }, scale }
+}
+
+pub spec fn is_within_percent(percent: Int, x: Int, y: Int) -> Bool {
+  gap_between(x, y) * (100 * unit(0)) <= max(x.abs(), y.abs()) * percent
+}
+
+// Returns true if the gap is at most this percentage of the larger magnitude.
+pub fn Number.is_near(self, other: Number, percent: Number) -> Bool {
+  claim result == is_within_percent(percent.value(), @value(), other.value())
+
+  (x, y) = in_same_units(self, other)
+  (share, all) = in_same_units(percent, Number { units: Integer.from_int(100), scale: 0 })
+  larger = if x.abs().compare(y.abs()) <= 0 { y.abs() } else { x.abs() }
+  x.sub(y).abs().mul(all).compare(larger.mul(share)) <= 0
+}
+
+fn in_same_units(first: Number, second: Number) -> (Integer, Integer) {
+  scale = min(first.scale, second.scale)
+  (first.units_at(scale), second.units_at(scale))
 }

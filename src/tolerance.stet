@@ -12,7 +12,7 @@ const rough_digits = 5
 
 pub type Tolerance {
   pub readonly text: Text,
-  exact: Number,
+  pub readonly exact: Number,
   grid: Scale,  // The quick comparison drops the digits below this place.
   rough: Rough,
 }
