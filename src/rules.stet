@@ -1,0 +1,45 @@
+// The file of rules, each a pattern for fields' names and the way to compare those fields.
+import glob
+import ./criterion { Criterion }
+
+pub type Rule {
+  pub readonly line_number: Int,
+  pub readonly pattern: Text,
+  pub readonly criterion: Criterion,
+  wildcard: Text,  // the pattern as glob reads it, with all but its stars made literal
+}
+
+pub data BadLine { number: Int, mistake: Mistake }
+
+pub table Mistake  | reason: LogLine {
+  not_text         | "it isn't UTF-8"
+  bad_form         | "expected a pattern and then ignore, exact, within X, within P%, within X or P%, or within X wrap T, with no number below 0 and T above it"
+  repeated_pattern | "its pattern has a rule already"
+}
+
+const blanks = ascii_set(" \t")
+
+pub fn parse(file: [u8]) -> List<Rule> {
+  var rules = List<Rule>(), patterns = Set<Text>()
+  for at, line in (file.strip_prefix("\u{feff}") else file).split('\n').list() {
+    rule = parse_line(line, at + 1) else continue
+    if patterns.has(rule.pattern) { fail BadLine { number: at + 1, mistake: :repeated_pattern } }
+    patterns.add(rule.pattern)
+    rules.push(rule)
+  }
+
+  rules
+}
+
+// Returns none for a blank line or a comment.
+fn parse_line(line: [u8], number: Int) -> Rule? {
+  (uncommented, _) = (line.strip_suffix("\r") else line).cut('#')
+  text = uncommented.utf8() else fail BadLine { number, mistake: :not_text }
+  words = text.split_in(blanks).filter(word => not word.is_empty())
+  pattern = try words.first()
+  criterion = Criterion.read(words[1..]) else fail BadLine { number, mistake: :bad_form }
+  wildcard = pattern.replace(`\`, `\\`).replace("?", `\?`)
+  Rule { line_number: number, pattern, criterion, wildcard }
+}
+
+pub fn Rule.matches(self, name: Str) -> Bool { glob.matches_wildcard(@wildcard, name) }
