@@ -29,6 +29,15 @@ pub fn Criterion.read(words: [Str]) -> Criterion? {
 
 fn read_percent(word: Str) -> Tolerance? { Tolerance.read(try word.strip_suffix("%")) }
 
+// The words that follow `within`.
+pub table Criterion.bounds(self) -> Text? {
+  :ignore or :exact        => none
+  :absolute(amount)        => amount.text
+  :relative(percent)       => "{percent.text}%"
+  :either(amount, percent) => "{amount.text} or {percent.text}%"
+  :wrapped(amount, turn)   => "{amount.text} wrap {turn.text}"
+}
+
 pub spec fn Criterion.is_met(self, first: Str, second: Str) -> Bool {
   if self is :ignore or first == second { return true }
   x = value_of(first) else return false

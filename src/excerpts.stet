@@ -50,7 +50,12 @@ fn difference(name: Str, row: Row, standard: Standard) -> Text {
     text.add(" {computer.label}={entry.fields.get(name) else "(missing)"}")
   }
 
-  if standard.tolerances.get(name) is some(tolerance) { text.add(" (tolerance {tolerance.text})") }
+  if standard.options.get(name) is some(:absolute(tolerance)) {
+    text.add(" (tolerance {tolerance.text})")
+  } else if standard.criterion(name).bounds() is some(bounds) {
+    text.add(" (within {bounds})")
+  }
+
   text + "\n"
 }
 

@@ -22,5 +22,5 @@ pub fn row_of(cycle: Int, outputs: [Str]) -> Row {
 // The field `pitch` may be off by 0.1, and `time` is ignored.
 pub fn bench_standard() -> Standard {
   tenth = Tolerance.read("0.1") else panic("it's a tolerance")
-  Standard { tolerances: Map.of_pairs([("pitch", tenth)]), ignored: Set.of(["time"]) }
+  Standard { options: Map.of_pairs([("pitch", :absolute(tenth)), ("time", :ignore)]) }
 }

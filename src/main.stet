@@ -1,4 +1,4 @@
-// onevote A B C --out FOLDER [--tolerance FIELD=AMOUNT]... [--once]
+// onevote A B C --out FOLDER [--rules FILE] [--tolerance FIELD=AMOUNT]... [--once]
 //
 // Lines up three flight computers' logs by cycle, and says which one disagrees.
 import cli
@@ -8,8 +8,10 @@ import system
 import ./align { Aligner }
 import ./bench { Bench }
 import ./counter { Counter }
+import ./criterion { Criterion }
 import ./pulse { Timing }
 import ./results { Results }
+import ./rules
 import ./tolerance { Tolerance }
 import ./vote { Standard }
 import ./watcher { Plan }
@@ -37,6 +39,7 @@ data Options {
   b: cli.File,                     // the second computer's log
   c: cli.File,                     // the third computer's log
   out: cli.File,                   // a new or empty folder for the results
+  rules: cli.File?,                // a file that says how to compare the fields
   tolerances: List<(Text, Text)>,  // how far apart a measured field's values may be
   ignored: List<Text>,             // a field that isn't compared, such as a timestamp
   context: Size = 5,               // how many cycles to save on each side of a disagreement
@@ -52,6 +55,7 @@ Options is cli.Cli {
   b as "B"
   c as "C"
   out as "-o --out FOLDER"
+  rules as "--rules FILE"
   tolerances as "-t --tolerance FIELD=AMOUNT"
   ignored as "-i --ignore FIELD"
   context as "--context CYCLES"
@@ -64,16 +68,18 @@ const trouble: u8 = 2
 type BadOption { message: Text }
 
 fn read_standard(options: Options) -> Standard {
-  var standard = Standard { ignored: Set.of(options.ignored) }
+  var standard = Standard { options: Map.of(options.ignored, field => (field, Criterion.ignore)) }
   for (field, amount) in options.tolerances {
-    if standard.tolerances.has(field) or standard.ignored.has(field) {
+    if standard.options.has(field) {
       fail BadOption { message: "{field} has more than one --tolerance or --ignore" }
     }
 
-    standard.tolerances[field] = Tolerance.read(amount)
+    limit = Tolerance.read(amount)
       else fail BadOption { message: "{field}'s tolerance has to be a number, 0 or more" }
+    standard.options[field] = :absolute(limit)
   }
 
+  if options.rules is some(file) { standard.rules = rules.parse(io.read(file.path())) }
   standard
 }
 
@@ -98,6 +104,8 @@ fn main() -> u8 {
   run(options) catch e {
     match e {
       BadOption(bad) => io.report(trouble, "onevote: {system.unquoted_line(bad.message)}")
+      rules.BadLine(bad) =>
+        io.report(trouble, "onevote: bad rule at line {bad.number}: {bad.mistake.reason}")
       watcher.SharedLog(logs) =>
         io.report(trouble, "onevote: {logs.first.label} and {logs.second.label} have the same log")
       watcher.Interrupted(_) => io.report(trouble, "onevote: stopped before the end of the logs")

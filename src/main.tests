@@ -447,3 +447,78 @@ test "a copy is waited for however long it takes, unless it stalls" with scenari
     expect process.wait_for_exit(1s) == exit_code
   })
 }
+
+fn replay_by(rules_file: Str, options: Str = "") -> CommandResult {
+  write_file("rules.txt", rules_file)
+  replay("--rules rules.txt {options}")
+}
+
+const nothing_to_report = "A: nothing to report\nB: nothing to report\nC: nothing to report\n"
+
+test "healthy computers pass by each form of rule" with scenarios {
+  a = """
+    @100 t_us=1 imu1_ok=1 imu1=1.000 thrust=100 alt=0 heading=359.99
+    @101 t_=1 imu=2 thrust=-98 alt=400000 heading=-180
+
+    """
+  b = """
+    @100 t_us=2 imu1_ok=1 imu1=1.005 thrust=98 alt=0.5 heading=0.04
+    @101 t_=2 imu=2.005 thrust=-100 alt=399960 heading=180
+
+    """
+  c = """
+    @100 imu1_ok=1 imu1=1.002 thrust=99 alt=0.2 heading=0.01
+    @101 t_=3 imu=2 thrust=-1e2 alt=399980 heading=900.05
+
+    """
+  file = [
+    "\u{feff}# the bench\r\nt_*\tignore\r\n\r\nimu*_ok exact\r\nimu*  within 0.005 # noise\r\n",
+    "thrust within 2%\r\nalt within 0.5 or 0.01%\r\nheading within 0.05 wrap 360",
+  ]
+  with_logs(a, b, c, () => {
+    stdout = "cycles: 2 (agreed 2, odd one out 0, disputed 0, unchecked 0)\n{nothing_to_report}"
+    expect replay_by(file.join("")) == CommandResult { stdout }
+  })
+}
+
+test "an incident shows the first rule that matches, unless an option outranks it" with scenarios {
+  (rule, options, shown) = each(
+    ("within\t0.50", "", " (within 0.50)"),
+    ("within 2%", "-t x*=5 -i *", " (within 2%)"),
+    ("within  0.5  or  0.01% # noise", "", " (within 0.5 or 0.01%)"),
+    ("within 5e-2 wrap 360", "", " (within 5e-2 wrap 360)"),
+    ("exact", "", ""),
+    ("ignore", "-t x=0.1", " (tolerance 0.1)"),
+  )
+  with_logs(steady, steady.replace("20", "21"), steady, () => {
+    expect replay_by("x* {rule}\nx within 9\n", options).exit_code == 1
+    evidence = read_file("out/incident-00000002.txt") else ""
+    expect evidence.contains("  !  x: A=20 B=21 C=20{shown}\n")
+  })
+}
+
+test "rules that are bad or can't be read are refused before the folder is made" with scenarios {
+  with_logs(steady, steady, steady, () => {
+    command = "a b c --once -o out --rules rules.txt"
+    expect_refusal(command, "\"rules.txt\": no such file or folder")
+    write_file("rules.txt", "x* within 1\nx* within 2\n")
+    expect_refusal(command, "bad rule at line 2: its pattern has a rule already")
+    write_file("rules.txt", "# angles\n\nheading within 1% wrap 360\nx within -1\n")
+    expect_refusal(command, "bad rule at line 3: {rules.Mistake.bad_form.reason}")
+    main_host().run_function(() => {
+      expect not (io.exists("out") catch e { panic("{e}") })
+    })
+  })
+}
+
+test "the rules are read once, at the start" with scenarios {
+  with_logs(steady, steady, "", () => {
+    write_file("rules.txt", "x within 1")
+    process = start_command("a b c --out out --rules rules.txt")
+    wait(1s)
+    write_file("rules.txt", "x exact")
+    write_file("c", steady.replace("20", "21"))
+    process.signal(:int)
+    expect process.wait_for_exit(1s) == 0
+  })
+}

@@ -11,9 +11,11 @@ pub type Rule {
 
 pub data BadLine { number: Int, mistake: Mistake }
 
+const forms: LogLine = "ignore, exact, within N, within N%, within N or N%, or within N wrap TURN"
+
 pub table Mistake  | reason: LogLine {
   not_text         | "it isn't UTF-8"
-  bad_form         | "expected a pattern and then ignore, exact, within X, within P%, within X or P%, or within X wrap T, with no number below 0 and T above it"
+  bad_form         | "expected a pattern and then {forms}, with no N below 0 and TURN above 0"
   repeated_pattern | "its pattern has a rule already"
 }
 

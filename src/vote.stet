@@ -1,11 +1,22 @@
 // Compares one cycle's records field by field, and gives the verdict.
 import ./align { Row }
 import ./computer { Computer }
+import ./criterion { Criterion }
 import ./record { Record }
-import ./tolerance { Tolerance, is_within }
+import ./rules { Rule }
 
-// How fields are compared. A field that's named in neither has to be the same, letter for letter.
-pub data Standard { tolerances: Map<Text, Tolerance> = Map(), ignored: Set<Text> = Set() }
+// How fields are compared. The options each name one field, and outrank the rules.
+pub data Standard { options: Map<Text, Criterion> = Map(), rules: List<Rule> = [] }
+
+const letter_for_letter = Criterion.exact
+
+pub fn Standard.criterion(self, name: Str) -> read Criterion {
+  if @options.get(name) is some(chosen) { return chosen }
+  rule = @rules.first_where(each => each.matches(name)) else return letter_for_letter
+  rule.criterion
+}
+
+fn Standard.ignores(self, name: Str) -> Bool { @criterion(name) is :ignore }
 
 pub type Verdict =
   | agreed                 // At least two computers have the cycle, and all of those agree.
@@ -58,11 +69,10 @@ spec fn are_alike(first: Record, second: Record, standard: Standard) -> Bool {
 }
 
 spec fn are_alike_on(name: Text, first: Record, second: Record, standard: Standard) -> Bool {
-  standard.ignored.has(name) or match (first.fields.get(name), second.fields.get(name)) {
+  match (first.fields.get(name), second.fields.get(name)) {
     (none, none) => true
-    (some(x), some(y)) => x == y
-      or (standard.tolerances.get(name) is some(tolerance) and is_within(tolerance.text, x, y))
-    else => false
+    (some(x), some(y)) => standard.criterion(name).is_met(x, y)
+    else => standard.criterion(name) is :ignore
   }
 }
 
@@ -90,16 +100,19 @@ fn Standard.finds_alike(self, first: Record, second: Record) -> Bool {
   claim result == are_alike(first, second, self)
 
   first.fields.all((name, _) => @accepts(name, first, second))
-    and second.fields.all((name, _) => first.fields.has(name) or @ignored.has(name))
+    and second.fields.all((name, _) => first.fields.has(name) or @ignores(name))
 }
 
 // Returns true if two records agree on this field.
 fn Standard.accepts(self, name: Str, first: Record, second: Record) -> Bool {
   x = first.fields.get(name)
   y = second.fields.get(name)
-  if x == y or @ignored.has(name) { return true }
-  tolerance = @tolerances.get(name) else return false
-  tolerance.covers(x else return false, y else return false)
+  if x == y { return true }
+  if x is some(own) and y is some(other) {
+    @criterion(name).accepts(own, other)
+  } else {
+    @ignores(name)
+  }
 }
 
 spec fn differ_on(name: Text, row: Row, x: Computer, y: Computer, standard: Standard) -> Bool {
@@ -146,6 +159,6 @@ fn Standard.add_differences(self, row: Row, x: Computer, y: Computer, edit names
           or ((first.fields.has(each) or not _rest.has(each)) and differ_on(each, row, x, y, self)))
     }
 
-    if not first.fields.has(name) and not @ignored.has(name) { names.add(name) }
+    if not first.fields.has(name) and not @ignores(name) { names.add(name) }
   }
 }
