@@ -18,7 +18,7 @@ pub const default_read_ahead = 8 << 20
 const item_weight = 64
 
 pub type Bench {
-  standard: Standard,
+  pub readonly standard: Standard,
   timing: Timing,
   read_ahead: Size,
   now: MonotonicTime,

@@ -7,7 +7,6 @@ import ./record { Cycle }
 import ./vote { Standard, Verdict }
 
 pub type Recorder {
-  standard: Standard,
   context: Size,  // how many cycles to save on each side
   recent: Deque<(Row, Verdict)> = Deque(),
   open: Incident? = none,
@@ -62,11 +61,15 @@ pub spec fn Recorder.verdicts(self) -> [(Row, Verdict)] {
   @seen.map(each => (each.row, each.verdict))
 }
 
-pub fn Recorder.new(take standard: Standard, context: Size) -> Recorder {
-  Recorder { standard, context }
-}
+pub fn Recorder.new(context: Size) -> Recorder { Recorder { context } }
 
-pub fn Recorder.add(edit self, take row: Row, verdict: Verdict, edit pages: Pages) {
+pub fn Recorder.add(
+  edit self,
+  take row: Row,
+  verdict: Verdict,
+  standard: Standard,
+  edit pages: Pages,
+) {
   spec before = (old pages).evidence.size
   claim identical(@verdicts(), (old self).verdicts() + [(old row, verdict)])
   claim before <= pages.evidence.size and identical(pages.evidence[..before], old pages.evidence)
@@ -74,16 +77,16 @@ pub fn Recorder.add(edit self, take row: Row, verdict: Verdict, edit pages: Page
   claim identical(pages.verdicts, old pages.verdicts) and @context == old @context
 
   if verdict.is_disagreement() and @open is none {
-    @open = Incident.begin(row.cycle, @recent, @standard, edit pages)
+    @open = Incident.begin(row.cycle, @recent, standard, edit pages)
   }
 
   spec first = @open?.first else row.cycle
   if edit @open is some(incident) {
     if verdict.is_disagreement() {
-      incident.add_disagreement(row, verdict, @standard, edit pages)
+      incident.add_disagreement(row, verdict, standard, edit pages)
     } else {
       incident.quiet_cycles += 1
-      if incident.quiet_cycles <= @context { incident.save(row, verdict, @standard, edit pages) }
+      if incident.quiet_cycles <= @context { incident.save(row, verdict, standard, edit pages) }
       if incident.quiet_cycles >= @context {
         incident.sum_up(edit pages)
         @open = none

@@ -1,10 +1,10 @@
 import ./helpers { bench_standard, row_of }
 
 fn pages_for(rows: [[Str; 3]], context: Size) -> Pages {
-  var recorder = Recorder.new(bench_standard(), context), pages = Pages {}
+  var recorder = Recorder.new(context), pages = Pages {}
   for cycle, outputs in rows {
     row = row_of(cycle, outputs)
-    recorder.add(row, vote.judge(row, bench_standard()), edit pages)
+    recorder.add(row, vote.judge(row, bench_standard()), bench_standard(), edit pages)
   }
 
   recorder.finish(edit pages)

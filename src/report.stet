@@ -15,7 +15,6 @@ pub table Outcome | exit_code: u8 {
 }
 
 pub type Report {
-  standard: Standard,
   recorder: Recorder,
   first: Cycle? = none,
   pub readonly last: Cycle? = none,
@@ -64,9 +63,7 @@ spec fn Totals.has_left_out(self) -> Bool {
   @unreadable > 0 or @out_of_step > 0 or @out_of_sequence > 0 or @late > 0
 }
 
-pub fn Report.new(standard: Standard, context: Size) -> Report {
-  Report { standard, recorder: Recorder.new(standard, context) }
-}
+pub fn Report.new(context: Size) -> Report { Report { recorder: Recorder.new(context) } }
 
 // The last cycle that's judged, or else `previous`.
 spec fn last_judged(events: [Event], previous: Cycle?) -> Cycle? {
@@ -105,7 +102,7 @@ spec fn verdicts_in(events: [Event]) -> [(Row, Verdict)] {
   events.flat_map(event => if event is :judged(row, verdict) { [(row, verdict)] } else { [] })
 }
 
-pub fn Report.add(edit self, take events: List<Event>) -> Pages {
+pub fn Report.add(edit self, take events: List<Event>, standard: Standard) -> Pages {
   proved require are_in_order(events, @last, Int.max_value())
   claim carries_on(result.verdicts, old @last, @last)
     and @last == last_judged(old events, old @last)
@@ -133,8 +130,8 @@ pub fn Report.add(edit self, take events: List<Event>) -> Pages {
 
     match take event {
       :judged(row, verdict) => {
-        @add_verdict(row, verdict, edit pages)
-        @recorder.add(row, verdict, edit pages)
+        @add_verdict(row, verdict, standard, edit pages)
+        @recorder.add(row, verdict, standard, edit pages)
       }
       :noticed(computer, notice) => @add_notice(computer, notice, edit pages)
     }
@@ -143,7 +140,13 @@ pub fn Report.add(edit self, take events: List<Event>) -> Pages {
   pages
 }
 
-fn Report.add_verdict(edit self, row: Row, verdict: Verdict, edit pages: Pages) {
+fn Report.add_verdict(
+  edit self,
+  row: Row,
+  verdict: Verdict,
+  standard: Standard,
+  edit pages: Pages,
+) {
   proved require events.is_after(row.cycle, @last)
   spec before = (old pages).verdicts.size
   claim before < pages.verdicts.size and identical(pages.verdicts[..before], old pages.verdicts)
@@ -172,7 +175,7 @@ fn Report.add_verdict(edit self, row: Row, verdict: Verdict, edit pages: Pages) 
     :unchecked => {}
   }
 
-  pages.verdicts.push(VerdictLine.of(row, verdict, @standard))
+  pages.verdicts.push(VerdictLine.of(row, verdict, standard))
   @lines = proof_only(@lines + pages.verdicts[before..])
 }
 

@@ -5,9 +5,11 @@ fn judged(cycle: Int, outputs: [Str]) -> Event {
   :judged(row, vote.judge(row, bench_standard()))
 }
 
+fn Report.tell(edit self, take found: List<Event>) -> Pages { @add(found, bench_standard()) }
+
 test "each cycle has a line, and cycles that nobody logged share one" {
-  var report = Report.new(bench_standard(), context: 1)
-  pages = report.add([
+  var report = Report.new(context: 1)
+  pages = report.tell([
     judged(1, ["x=1", "x=1", "x=1"]),
     judged(2, ["x=1 y=1", "x=2 y=2", "x=1 y=1"]),
     judged(4, ["x=1", "x=2", "-"]),
@@ -32,8 +34,8 @@ test "each cycle has a line, and cycles that nobody logged share one" {
 
 test "each computer is named when it's odd, and an incident that's still open is summed up" {
   (outputs, label) = each((["x=2", "x=1", "x=1"], "A"), (["x=1", "x=1", "x=2"], "C"))
-  var report = Report.new(bench_standard(), context: 1)
-  pages = report.add([judged(7, outputs)])
+  var report = Report.new(context: 1)
+  pages = report.tell([judged(7, outputs)])
   expect verdicts.verdicts_text(pages.verdicts) == "7 odd={label} fields=x\n"
   ending = report.finish().messages
   expect ending.starts_with("incident-00000007.txt has 1 disagreement, up to cycle 7\n")
@@ -41,32 +43,32 @@ test "each computer is named when it's odd, and an incident that's still open is
 }
 
 test "a run only passes if all three agreed on every cycle" {
-  var report = Report.new(bench_standard(), context: 1)
+  var report = Report.new(context: 1)
   expect report.outcome() == :incomplete
-  _ = report.add([judged(0, ["", "", ""])])
+  _ = report.tell([judged(0, ["", "", ""])])
   expect report.outcome() == :all_agreed
-  _ = report.add([each(judged(1, ["", "", "-"]), judged(Int.max_value(), ["", "", ""]))])
+  _ = report.tell([each(judged(1, ["", "", "-"]), judged(Int.max_value(), ["", "", ""]))])
   expect report.outcome() == :incomplete
 }
 
 test "a run doesn't pass if a line of any log was left out, for any reason" {
   notice: Notice =
     each(:unreadable(:joined), :out_of_step(0), :misnumbered(9), :repeated(1), :late(0))
-  var report = Report.new(bench_standard(), context: 1)
-  _ = report.add([judged(1, ["", "", ""]), :noticed(each(Computer.all), notice)])
+  var report = Report.new(context: 1)
+  _ = report.tell([judged(1, ["", "", ""]), :noticed(each(Computer.all), notice)])
   expect report.outcome() == :incomplete
 }
 
 test "a notice that loses no line doesn't stop a run from passing" {
   notice: Notice = each(:lags(1, 1s), :silent(1, 5s), :rotated, :truncated, :rebooted("2"))
-  var report = Report.new(bench_standard(), context: 1)
-  _ = report.add([:noticed(:a, notice), judged(1, ["", "", ""])])
+  var report = Report.new(context: 1)
+  _ = report.tell([:noticed(:a, notice), judged(1, ["", "", ""])])
   expect report.outcome() == :all_agreed
 }
 
 test "a flood of notices is thinned out, and still counted" {
-  var report = Report.new(bench_standard(), context: 1)
-  pages = report.add(List.filled_by(150, cycle => Event.noticed(:b, :late(cycle))))
+  var report = Report.new(context: 1)
+  pages = report.tell(List.filled_by(150, cycle => Event.noticed(:b, :late(cycle))))
   expect pages.messages.lines() == [
     "B's record of cycle 0 came after the verdict",
     "B's record of cycle 9 came after the verdict (10 so far)",
@@ -78,8 +80,8 @@ test "a flood of notices is thinned out, and still counted" {
 test "a computer's summary ends with how often it was said to lag, and to be silent" (
   notices: List<(Computer, Notice)>,
 ) {
-  var report = Report.new(bench_standard(), context: 1)
-  pages = report.add(notices.map(((computer, notice)) => Event.noticed(computer, notice)))
+  var report = Report.new(context: 1)
+  pages = report.tell(notices.map(((computer, notice)) => Event.noticed(computer, notice)))
   ending = report.finish().messages
   for computer in Computer.all {
     var expected = List<Text>()

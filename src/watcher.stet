@@ -53,7 +53,7 @@ pub fn run(plan: Plan, out: Path, signals: SignalQueue) -> Outcome {
   var watcher = Watcher {
     followers: open_logs(plan),
     bench: Bench.new(plan.standard, plan.timing, Clock.monotonic()),
-    report: Report.new(plan.standard, plan.context),
+    report: Report.new(plan.context),
     results: Results.create(out),
   }
 
@@ -146,7 +146,8 @@ fn Watcher.take_turn(edit self, is_finishing: Bool) {
     if @bench.wants_lines(computer) { @read(computer, is_finishing) }
   }
 
-  @results.write(@report.add(@bench.advance()))
+  settled = @bench.advance()
+  @results.write(@report.add(settled, @bench.standard))
 }
 
 fn Watcher.read(edit self, computer: Computer, is_finishing: Bool) {

@@ -21,7 +21,7 @@ fn new_watcher(read_ahead: Size = bench.default_read_ahead) -> Watcher {
   Watcher {
     followers: open_logs(plan),
     bench: Bench.new(standard, timing, Clock.monotonic(), read_ahead),
-    report: Report.new(standard, plan.context),
+    report: Report.new(plan.context),
     results: Results.create("out"),
   }
 }
