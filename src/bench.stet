@@ -159,6 +159,7 @@ fn Bench.add_record(edit self, computer: Computer, take entry: Record) {
   if @aligner.add(computer, entry) {
     @lane(computer).waiting_bytes += bytes
     @lane(computer).arrivals.push_back(@now)
+    @standard.assign_rules(@aligner.queue(computer).last() else panic("it was just added"))
   } else {
     @notice(computer, :late(cycle))
   }

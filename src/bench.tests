@@ -1,4 +1,6 @@
 import ./helpers { bench_standard }
+import ./rulebook { Rulebook }
+import ./rules
 import ./vote { Verdict }
 
 fn new_bench(read_ahead: Size = default_read_ahead) -> Bench {
@@ -460,4 +462,13 @@ test "a log is said to end just when its last record is on the bench's count" (a
   goes_on = ticks[last..].any(tick => tick.c is :counts_alone)
   expect story.has("C dropped out at cycle {missed}") == goes_on
   expect story.has("C's log ends before cycle {missed}") == not goes_on
+}
+
+test "a record that comes after its verdict takes no rule" {
+  var bench = new_bench()
+  bench.standard.book = Rulebook.new(rules.parse("y ignore"))
+  _ = bench.after(0s, "@1", "@1")
+  _ = bench.after(5s)
+  expect bench.after(0s, c: "@1 y=1") == ["C's record of cycle 1 came after the verdict"]
+  expect bench.standard.book.unused().size == 1
 }

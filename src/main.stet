@@ -11,6 +11,7 @@ import ./counter { Counter }
 import ./criterion { Criterion }
 import ./pulse { Timing }
 import ./results { Results }
+import ./rulebook { Rulebook }
 import ./rules
 import ./tolerance { Tolerance }
 import ./vote { Standard }
@@ -79,7 +80,10 @@ fn read_standard(options: Options) -> Standard {
     standard.options[field] = :absolute(limit)
   }
 
-  if options.rules is some(file) { standard.rules = rules.parse(io.read(file.path())) }
+  if options.rules is some(file) {
+    standard.book = Rulebook.new(rules.parse(io.read(file.path())))
+  }
+
   standard
 }
 

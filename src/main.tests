@@ -522,3 +522,25 @@ test "the rules are read once, at the start" with scenarios {
     expect process.wait_for_exit(1s) == 0
   })
 }
+
+test "a rule that no field took is named, and the run still passes" with scenarios {
+  with_logs("@100 x=1\n", "@100 x=1\n", "@100 x=1\n", () => {
+    cycles = "cycles: 1 (agreed 1, odd one out 0, disputed 0, unchecked 0)"
+    expect replay_by("x exact\ny* within 1\n")
+      == CommandResult { stdout: "unused rule at line 2: y*\n{cycles}\n{nothing_to_report}" }
+  })
+}
+
+test "any one record's field takes a rule, unless the record is left out" with scenarios {
+  (log, is_unused) = each(
+    (steady.replace("@2", "@2 y=1"), false),
+    (steady + "@4 y=1\n", false),
+    (steady + "@3 y=1\n", true),
+    (steady + "@0 y=1\n@1 y=1\n", true),
+    (steady + "@4 y=1", true),
+    (steady.replace("@3", "@4197 y=1\n@3"), true),
+  )
+  with_logs(steady, steady, log, () => {
+    expect replay_by("y ignore").stdout.contains("unused rule at line 1: y\n") == is_unused
+  })
+}

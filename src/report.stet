@@ -242,11 +242,15 @@ pub fn Report.outcome(self) -> Outcome {
 }
 
 // Returns the last of the text, which ends with a summary.
-pub fn Report.finish(self) -> Pages {
+pub fn Report.finish(self, standard: Standard) -> Pages {
   claim result.verdicts.is_empty() and result.evidence.is_empty()
 
   var pages = Pages {}
   @recorder.finish(edit pages)
+  for rule in standard.book.unused() {
+    pages.messages.add("unused rule at line {rule.line_number}: {rule.pattern}\n")
+  }
+
   cycles = @cycle_count()
   unchecked = cycles - @agreed - @blamed() - @disputed
   pages.messages.add("cycles: {cycles} (agreed {@agreed}, odd one out {@blamed()}, ")

@@ -24,7 +24,7 @@ test "each cycle has a line, and cycles that nobody logged share one" {
     "8 unchecked absent=A,C",
   ]
   expect report.outcome() == :disagreement
-  expect report.finish().messages.lines().last_items(4) == [
+  expect report.finish(bench_standard()).messages.lines().last_items(4) == [
     "cycles: 8 (agreed 1, odd one out 1, disputed 1, unchecked 5)",
     "A: absent 5",
     "B: odd one out 1, absent 4",
@@ -37,7 +37,7 @@ test "each computer is named when it's odd, and an incident that's still open is
   var report = Report.new(context: 1)
   pages = report.tell([judged(7, outputs)])
   expect verdicts.verdicts_text(pages.verdicts) == "7 odd={label} fields=x\n"
-  ending = report.finish().messages
+  ending = report.finish(bench_standard()).messages
   expect ending.starts_with("incident-00000007.txt has 1 disagreement, up to cycle 7\n")
   expect ending.contains("{label}: odd one out 1\n")
 }
@@ -74,7 +74,7 @@ test "a flood of notices is thinned out, and still counted" {
     "B's record of cycle 9 came after the verdict (10 so far)",
     "B's record of cycle 99 came after the verdict (100 so far)",
   ]
-  expect report.finish().messages.contains("B: late records 150\n")
+  expect report.finish(bench_standard()).messages.contains("B: late records 150\n")
 }
 
 test "a computer's summary ends with how often it was said to lag, and to be silent" (
@@ -82,7 +82,7 @@ test "a computer's summary ends with how often it was said to lag, and to be sil
 ) {
   var report = Report.new(context: 1)
   pages = report.tell(notices.map(((computer, notice)) => Event.noticed(computer, notice)))
-  ending = report.finish().messages
+  ending = report.finish(bench_standard()).messages
   for computer in Computer.all {
     var expected = List<Text>()
     for (words, name) in [("lags", "lags"), ("is silent", "silences")] {

@@ -3,17 +3,27 @@ import ./align { Row }
 import ./computer { Computer }
 import ./criterion { Criterion }
 import ./record { Record }
-import ./rules { Rule }
+import ./rulebook { Rulebook }
 
 // How fields are compared. The options each name one field, and outrank the rules.
-pub data Standard { options: Map<Text, Criterion> = Map(), rules: List<Rule> = [] }
+pub data Standard { options: Map<Text, Criterion> = Map(), book: Rulebook = Rulebook.new() }
 
 const letter_for_letter = Criterion.exact
 
 pub fn Standard.criterion(self, name: Str) -> read Criterion {
   if @options.get(name) is some(chosen) { return chosen }
-  rule = @rules.first_where(each => each.matches(name)) else return letter_for_letter
-  rule.criterion
+  place = @book.find(name) else return letter_for_letter
+  @book.rules[place].criterion
+}
+
+// Has each of the record's fields take its rule. That changes no field's criterion.
+pub fn Standard.assign_rules(edit self, entry: Record) {
+  claim identical(@options, old @options) and identical(@book.rules, old @book.rules)
+
+  if @book.rules.is_empty() { return }
+  for name, _ in entry.fields {
+    if not @options.has(name) { @book.assign(name) }
+  }
 }
 
 fn Standard.ignores(self, name: Str) -> Bool { @criterion(name) is :ignore }

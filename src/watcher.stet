@@ -62,7 +62,7 @@ pub fn run(plan: Plan, out: Path, signals: SignalQueue) -> Outcome {
     watcher.take_turn(is_finishing: true)
   }
 
-  watcher.results.write(watcher.report.finish())
+  watcher.results.write(watcher.report.finish(watcher.bench.standard))
   watcher.results.finish()
   if not watcher.bench.have_all_logs_ended() { fail Interrupted {} }
   check_all_read(watcher.read_failures)
