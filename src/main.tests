@@ -31,6 +31,7 @@ test "three logs that agree pass" with scenarios {
       """
     expect replay() == CommandResult { stdout: summary }
     expect read_file("out/events.txt") == summary
+    expect read_file("out/fields.txt") == ""
     expect verdicts() == ["1 agreed", "2 agreed", "3 agreed"]
   })
 }
@@ -231,6 +232,7 @@ test "a run that's stopped before the end of its logs doesn't pass" with scenari
     set_disk_fault(:ok)
     expect process.wait_for_exit(1s) == 2
     expect process.stderr() == "onevote: stopped before the end of the logs\n"
+    expect read_file("out/fields.txt") == ""
   })
 }
 
@@ -303,6 +305,7 @@ test "a wrong value is found after lines are sent again" with scenarios {
     "C logged cycle 102 again, and the repeat is left out",
     "cycle 105: C is the odd one out (x), see incident-00000105.txt",
     "incident-00000105.txt has 1 disagreement, up to cycle 105",
+    "field x: differed 1 (C odd 1), first at cycle 105",
     "cycles: 7 (agreed 6, odd one out 1, disputed 0, unchecked 0)",
     "C: odd one out 1, records out of sequence 2",
   ])
@@ -399,6 +402,7 @@ test "whichever log's last read fails, the rest is judged and summed up, as an e
       expect process.stdout().count("{computer.label}'s log can't be read: ") == Int(is_unread)
       if not is_unread { continue }
       expect exit_code == 2 and process.stdout().contains("cycles: 3 (agreed 3,")
+      expect read_file("out/fields.txt") == ""
       expect verdicts().last() == "3 agreed{" absent={computer.label}".repeat(Int(not is_watch))}"
     }
   })

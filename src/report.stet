@@ -1,12 +1,15 @@
 // Words the bench's events, and adds them up.
 import ./align { Row }
 import ./computer { Computer }
+import ./differences { Differences }
 import ./events { Event, Notice, are_in_order }
 import ./incidents { Recorder }
 import ./pages { Pages }
 import ./record { Cycle }
 import ./verdicts { VerdictLine, carries_on }
 import ./vote { Standard, Verdict }
+
+const max_printed_fields = 10
 
 pub table Outcome | exit_code: u8 {
   all_agreed      | 0
@@ -16,6 +19,7 @@ pub table Outcome | exit_code: u8 {
 
 pub type Report {
   recorder: Recorder,
+  differences: Differences = Differences.new(),
   first: Cycle? = none,
   pub readonly last: Cycle? = none,
   agreed: Count = 0,
@@ -175,7 +179,9 @@ fn Report.add_verdict(
     :unchecked => {}
   }
 
-  pages.verdicts.push(VerdictLine.of(row, verdict, standard))
+  line = VerdictLine.of(row, verdict, standard)
+  @differences.add(line)
+  pages.verdicts.push(line)
   @lines = proof_only(@lines + pages.verdicts[before..])
 }
 
@@ -245,8 +251,14 @@ pub fn Report.outcome(self) -> Outcome {
 pub fn Report.finish(self, standard: Standard) -> Pages {
   claim result.verdicts.is_empty() and result.evidence.is_empty()
 
-  var pages = Pages {}
+  fields = @differences.lines()
+  var pages = Pages { fields: fields.join("") }
   @recorder.finish(edit pages)
+  pages.messages.add(fields.first_items(max_printed_fields).join(""))
+  if fields.size > max_printed_fields {
+    pages.messages.add("and {fields.size - max_printed_fields} more, see fields.txt\n")
+  }
+
   for rule in standard.book.unused() {
     pages.messages.add("unused rule at line {rule.line_number}: {rule.pattern}\n")
   }

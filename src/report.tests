@@ -94,3 +94,15 @@ test "a computer's summary ends with how often it was said to lag, and to be sil
     expect ending.lines()[1 + Int(computer)].ends_with(expected.join(","))
   }
 }
+
+test "ten fields are printed, and the rest are only in the file" {
+  (count, more) = each((9, ""), (10, ""), (11, "and 1 more, see fields.txt\n"))
+  names = "Z a a10 a2 b c d e f z é".words().list().first_items(count)
+  var report = Report.new(context: 0)
+  _ = report.tell([judged(7, ["", "", names.reversed().map(name => "{name}=1").join(" ")])])
+  lines = names.map(name => "field {name}: differed 1 (C odd 1), first at cycle 7\n")
+  pages = report.finish(bench_standard())
+  expect pages.fields == lines.join("")
+  incident = "incident-00000007.txt has 1 disagreement, up to cycle 7\n"
+  expect pages.messages.starts_with("{incident}{lines.first_items(10).join("")}{more}cycles: ")
+}

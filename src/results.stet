@@ -72,6 +72,7 @@ pub fn Results.write(edit self, pages: Pages) {
   }
 
   if not pages.verdicts.is_empty() { @verdicts.add(verdicts_text(pages.verdicts)) }
+  if pages.fields is some(text) { @folder.save("fields.txt", text) }
   if not pages.messages.is_empty() {
     @messages.add(pages.messages)
     @print(pages.messages)
