@@ -108,3 +108,35 @@ fn in_same_units(first: Number, second: Number) -> (Integer, Integer) {
   scale = min(first.scale, second.scale)
   (first.units_at(scale), second.units_at(scale))
 }
+
+const shown_digits = 6
+
+// Rounds away from 0, and returns the units that are left with their scale.
+fn Number.round_up(self) -> (Integer, Int) {
+  claim if @value() >= 0 {
+    (result.0.value() - 1) * unit(result.1) < @value() <= result.0.value() * unit(result.1)
+  }
+
+  dropped = max(@digit_count() - shown_digits, 0)
+  proof big.exponents_add(10, dropped, @scale + max_digits)
+  units = @units.div_rounded(Integer.from_int(10).pow(dropped), :up) else panic("a power isn't 0")
+  (units, @scale + dropped)
+}
+
+// Writes a gap, rounded up so that it's never understated, as in `0.011`, `1234570` or `3.4e38`.
+pub fn Number.rounded_text(self) -> Text {
+  require not @is_negative()
+
+  (units, scale) = @round_up()
+  if units.is_zero() { return "0" }
+  digits = units.decimal()
+  exponent = scale + digits.size - 1
+  if not -6 <= exponent < 9 { return "{with_point(digits, digits.size - 1)}e{exponent}" }
+  if scale >= 0 { digits + "0".repeat(scale) } else { with_point(digits, -scale) }
+}
+
+fn with_point(digits: Str, places: Size) -> Text {
+  if places == 0 { return digits }
+  padded = digits.pad_start(places + 1, '0')
+  "{padded[..padded.size - places]}.{padded[padded.size - places..]}".without_trailing_zeros()
+}
