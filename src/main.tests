@@ -305,7 +305,7 @@ test "a wrong value is found after lines are sent again" with scenarios {
     "C logged cycle 102 again, and the repeat is left out",
     "cycle 105: C is the odd one out (x), see incident-00000105.txt",
     "incident-00000105.txt has 1 disagreement, up to cycle 105",
-    "field x: differed 1 (C odd 1), first at cycle 105",
+    "field x: differed 1 (C odd 1), first at cycle 105, widest gap 105 at cycle 105",
     "cycles: 7 (agreed 6, odd one out 1, disputed 0, unchecked 0)",
     "C: odd one out 1, records out of sequence 2",
   ])
@@ -546,5 +546,138 @@ test "any one record's field takes a rule, unless the record is left out" with s
   )
   with_logs(steady, steady, log, () => {
     expect replay_by("y ignore").stdout.contains("unused rule at line 1: y\n") == is_unused
+  })
+}
+
+test "a small fault on the pad is found, and a heading's gap is the shortest way round"
+    with scenarios {
+  a = """
+    @100 alt=0 heading=0
+    @101 alt=400000 heading=0
+    @102 alt=9 heading=359.99
+    @103 alt=9 heading=0.51
+
+    """
+  b = """
+    @100 alt=5 heading=0
+    @101 alt=399959.99 heading=0
+    @102 alt=9 heading=0.01
+    @103 alt=9 heading=720
+
+    """
+  c = """
+    @100 alt=0.1 heading=0
+    @101 alt=399980 heading=0
+    @102 alt=9 heading=0.5
+    @103 alt=9 heading=0
+
+    """
+  file = "alt within 0.5 or 0.01%\nheading within 0.05 wrap 360\n"
+  stdout = """
+    cycle 100: B is the odd one out (alt), see incident-00000100.txt
+    cycle 101: disputed, with no odd one out (alt), see incident-00000100.txt
+    cycle 102: C is the odd one out (heading), see incident-00000100.txt
+    cycle 103: A is the odd one out (heading), see incident-00000100.txt
+    incident-00000100.txt has 4 disagreements, up to cycle 103
+    field alt: differed 2 (B odd 1, disputed 1), first at cycle 100, widest gap 40.01 at cycle 101
+    field heading: differed 2 (A odd 1, C odd 1), first at cycle 102, widest gap 0.51 at cycle 102
+    cycles: 4 (agreed 0, odd one out 3, disputed 1, unchecked 0)
+    A: odd one out 1
+    B: odd one out 1
+    C: odd one out 1
+
+    """
+  with_logs(a, b, c, () => {
+    expect replay_by(file) == CommandResult { exit_code: 1, stdout }
+  })
+}
+
+test "a rule is unused if it's outranked, misspelled or for boot" with scenarios {
+  a = "@100 boot=1 imu1=1 imu2=1 pitch=1 t=1\n"
+  b = "@100 boot=2 imu1=1.5 imu2=1 pitch=1 t=2\n"
+  c = "@100 boot=3 imu1=1 imu2=1.5 pitch=1 t=3\n"
+  file = """
+    # order matters
+    imu* within 1
+    imu1 exact
+    pich within 0.1
+    boot exact
+    t exact
+    p?tch ignore
+
+    """
+  stdout = """
+    cycle 100: C is the odd one out (imu2), see incident-00000100.txt
+    incident-00000100.txt has 1 disagreement, up to cycle 100
+    field imu2: differed 1 (C odd 1), first at cycle 100, widest gap 0.5 at cycle 100
+    unused rule at line 3: imu1
+    unused rule at line 4: pich
+    unused rule at line 5: boot
+    unused rule at line 6: t
+    unused rule at line 7: p?tch
+    cycles: 1 (agreed 0, odd one out 1, disputed 0, unchecked 0)
+    A: nothing to report
+    B: nothing to report
+    C: odd one out 1
+
+    """
+  with_logs(a, b, c, () => {
+    expect replay_by(file, "--tolerance imu2=0.1 --ignore t")
+      == CommandResult { exit_code: 1, stdout }
+  })
+}
+
+test "fields are summed up without rules too, and their gaps are rounded up" with scenarios {
+  a = "@100 a=1.0 b=0 c=0 d=0 e=0 f=0 g=0 h=0 i=RUN j=0 k=0 z=0\n@101 z=0\n"
+  b = "@100 a=1.0 b=0 c=0 d=0 e=0 f=0 g=0 h=0 i=RUN j=0 k=0 z=0\n@101 z=0\n"
+  c = """
+    @100 a=1.00 b=0.0110 c=1234561 d=999999001 e=3.4e38 f=0.0000002 g=1e-6 h=-0.1234561 i=SAFE j=1 k=1 z=1.0000001
+    @101 z=1.0000002
+
+    """
+  stdout = """
+    cycle 100: C is the odd one out (a, b, c, d, e, f, g, h, i, j, k, z), see incident-00000100.txt
+    incident-00000100.txt has 2 disagreements, up to cycle 101
+    field z: differed 2 (C odd 2), first at cycle 100, widest gap 1.00001 at cycle 101
+    field a: differed 1 (C odd 1), first at cycle 100, widest gap 0 at cycle 100
+    field b: differed 1 (C odd 1), first at cycle 100, widest gap 0.011 at cycle 100
+    field c: differed 1 (C odd 1), first at cycle 100, widest gap 1234570 at cycle 100
+    field d: differed 1 (C odd 1), first at cycle 100, widest gap 1e9 at cycle 100
+    field e: differed 1 (C odd 1), first at cycle 100, widest gap 3.4e38 at cycle 100
+    field f: differed 1 (C odd 1), first at cycle 100, widest gap 2e-7 at cycle 100
+    field g: differed 1 (C odd 1), first at cycle 100, widest gap 0.000001 at cycle 100
+    field h: differed 1 (C odd 1), first at cycle 100, widest gap 0.123457 at cycle 100
+    field i: differed 1 (C odd 1), first at cycle 100
+    and 2 more, see fields.txt
+    cycles: 2 (agreed 0, odd one out 2, disputed 0, unchecked 0)
+    A: nothing to report
+    B: nothing to report
+    C: odd one out 2
+
+    """
+  with_logs(a, b, c, () => { expect replay() == CommandResult { exit_code: 1, stdout } })
+}
+
+test "only two numbers that disagree have a gap" with scenarios {
+  a = "@100 x=100 y=1\n@101 x=100 y=1\n@102 x=nan y=1\n@103 x=inf y=1\n@104 x=100 y=1\n"
+  b = "@100 x=99 y=1\n@101 y=1\n@102 x=nan y=1\n@103 x=100 y=3\n@104 x=100 y=5\n"
+  c = "@100 x=nan y=1\n@101 x=100 y=1\n@102 x=nan y=1\n@103 x=100 y=1\n"
+  file = "* within 1%\n"
+  stdout = """
+    cycle 100: C is the odd one out (x), see incident-00000100.txt
+    cycle 101: B is the odd one out (x), see incident-00000100.txt
+    cycle 103: disputed, with no odd one out (x, y), see incident-00000100.txt
+    C's log ends before cycle 104
+    incident-00000100.txt has 4 disagreements, up to cycle 104
+    field x: differed 3 (B odd 1, C odd 1, disputed 1), first at cycle 100
+    field y: differed 2 (disputed 2), first at cycle 103, widest gap 4 at cycle 104
+    cycles: 5 (agreed 1, odd one out 2, disputed 2, unchecked 0)
+    A: nothing to report
+    B: odd one out 1
+    C: odd one out 1, absent 1
+
+    """
+  with_logs(a, b, c, () => {
+    expect replay_by(file) == CommandResult { exit_code: 1, stdout }
   })
 }

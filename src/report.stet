@@ -180,7 +180,7 @@ fn Report.add_verdict(
   }
 
   line = VerdictLine.of(row, verdict, standard)
-  @differences.add(line)
+  @differences.add(row, line, standard)
   pages.verdicts.push(line)
   @lines = proof_only(@lines + pages.verdicts[before..])
 }
