@@ -1,12 +1,11 @@
 // The file of rules, each a pattern for fields' names and the way to compare those fields.
-import glob
 import ./criterion { Criterion }
 
 pub type Rule {
   pub readonly line_number: Int,
   pub readonly pattern: Text,
   pub readonly criterion: Criterion,
-  wildcard: Text,  // the pattern as glob reads it, with all but its stars made literal
+  pieces: List<Text>,  // the pattern, split at its stars
 }
 
 pub data BadLine { number: Int, mistake: Mistake }
@@ -40,8 +39,20 @@ fn parse_line(line: [u8], number: Int) -> Rule? {
   words = text.split_in(blanks).filter(word => not word.is_empty())
   pattern = try words.first()
   criterion = Criterion.read(words[1..]) else fail BadLine { number, mistake: :bad_form }
-  wildcard = pattern.replace(`\`, `\\`).replace("?", `\?`)
-  Rule { line_number: number, pattern, criterion, wildcard }
+  pieces = pattern.split('*').map(piece => copy piece)
+  Rule { line_number: number, pattern, criterion, pieces }
 }
 
-pub fn Rule.matches(self, name: Str) -> Bool { glob.matches_wildcard(@wildcard, name) }
+pub fn Rule.matches(self, name: Str) -> Bool {
+  var rest = name.bytes.strip_prefix(@pieces[0]) else return false
+  last = @pieces.size - 1
+  if last == 0 { return rest.is_empty() }
+
+  // The earliest place for each piece leaves the most room for those after it.
+  for piece in @pieces[1..last] {
+    at = rest.find_bytes(piece) else return false
+    rest = rest[at + piece.size..]
+  }
+
+  rest.ends_with(@pieces[last])
+}

@@ -38,7 +38,7 @@ fn words_of(letters: Str, size: Int) -> List<Text> {
 }
 
 test "a pattern matches a whole name, and only a star is special" {
-  (letters, size) = each(("ab*", 4), (`é*?\[`, 3))
+  (letters, size) = each(("ab*", 5), (`é*?\[`, 3))
   words = words_of(letters, size)
   for pattern in words {
     rule = parse("{pattern} exact")[0]
