@@ -1,13 +1,14 @@
 // Exact arithmetic on decimals, as they're written in a log.
 import big { Integer, Nat }
-import decimal
+import decimal { Written }
+import ./whole { Whole }
 
 // This is beyond any float, even one of 128 bits, and keeps a corrupt value such as 1e999999999
 // from filling memory. Anything larger or finer isn't a number.
 pub const max_digits = 5000
 
 // The value is `units` times ten to the power of `scale`.
-pub type Number { units: Integer, pub readonly scale: Scale }
+pub type Number { units: Whole, pub readonly scale: Scale }
 pub type Scale = Int where -max_digits <= it <= max_digits
 
 pub spec fn Number.value(self) -> Int { @units.value() * unit(@scale) }
@@ -33,32 +34,53 @@ pub fn Number.read(text: Str) -> Number? {
   claim result?.value() == value_of(text)
 
   written = try decimal.split(text)
-  magnitude = try Nat.parse_decimal(written.digits(), max_digits)
-  Number {
-    units: Integer.from_sign_and_magnitude(written.is_negative, magnitude),
-    scale: try Scale.of(written.scale()),
-  }
+  Number { units: try read_units(written), scale: try Scale.of(written.scale()) }
 }
 
-fn Number.units_at(self, scale: Scale) -> Integer {
+// An i128 has room for any number with this many digits.
+const small_digits = 38
+
+fn read_units(written: Written) -> Whole? {
+  size = written.whole.size + written.fraction.size
+  if size > small_digits {
+    magnitude = try Nat.parse_decimal(written.digits(), max_digits)
+    return :large(Integer.from_sign_and_magnitude(written.is_negative, magnitude))
+  }
+
+  var units: i128 = 0
+  for at in 0..size {
+    invariant units == value_of_digits((written.whole.bytes + written.fraction.bytes)[..at], 10)
+
+    units = units * 10 + digit_at(written, at)
+  }
+
+  :small(if written.is_negative { -units } else { units })
+}
+
+pub fn digit_at(written: Written, at: Size) -> Int {
+  before_point = written.whole.size
+  Int(if at < before_point { written.whole[at] } else { written.fraction[at - before_point] }) - '0'
+}
+
+fn Number.units_at(self, scale: Scale) -> Whole {
   require scale <= @scale
   claim result.value() * unit(scale) == @value()
 
   proof big.exponents_add(10, @scale - scale, scale + max_digits)
-  @units.mul(Integer.from_int(10).pow(@scale - scale))
+  if scale == @scale { @units } else { @units.times(Whole.power_of_ten(@scale - scale)) }
 }
 
-pub fn Number.is_negative(self) -> Bool { @units.negative }
+pub fn Number.is_negative(self) -> Bool { not Whole.small(0).is_at_most(@units) }
 
-pub fn Number.is_positive(self) -> Bool { @units.sign() > 0 }
+pub fn Number.is_positive(self) -> Bool { not @units.is_at_most(:small(0)) }
 
-pub fn Number.digit_count(self) -> Size { @units.magnitude.decimal().size }
+pub fn Number.digit_count(self) -> Size { @units.integer().magnitude.decimal().size }
 
 pub fn Number.is_at_most(self, other: Number) -> Bool {
   claim result == (@value() <= other.value())
 
   (x, y) = in_same_units(self, other)
-  x.compare(y) <= 0
+  x.is_at_most(y)
 }
 
 pub spec fn gap_between(x: Int, y: Int) -> Int { (x - y).abs() }
@@ -67,7 +89,7 @@ pub fn Number.gap_to(self, other: Number) -> Number {
   claim result.value() == gap_between(@value(), other.value())
 
   scale = min(@scale, other.scale)
-  Number { units: @units_at(scale).sub(other.units_at(scale)).abs(), scale }
+  Number { units: @units_at(scale).distance_to(other.units_at(scale)), scale }
 }
 
 pub spec fn gap_round(turn: Int, x: Int, y: Int) -> Int {
@@ -85,9 +107,9 @@ pub fn Number.gap_round_to(self, other: Number, turn: Number) -> Number {
   gap = @gap_to(other)
   scale = min(gap.scale, turn.scale)
   circle = turn.units_at(scale)
-  one_way = (gap.units_at(scale).div_rem_floor(circle) else panic("a turn isn't 0")).remainder
-  other_way = circle.sub(one_way)
-  Number { units: if one_way.compare(other_way) <= 0 { one_way } else { other_way }, scale }
+  one_way = gap.units_at(scale).remainder(circle)
+  other_way = circle.distance_to(one_way)
+  Number { units: if one_way.is_at_most(other_way) { one_way } else { other_way }, scale }
 }
 
 pub spec fn is_within_percent(percent: Int, x: Int, y: Int) -> Bool {
@@ -99,12 +121,12 @@ pub fn Number.is_near(self, other: Number, percent: Number) -> Bool {
   claim result == is_within_percent(percent.value(), @value(), other.value())
 
   (x, y) = in_same_units(self, other)
-  (share, all) = in_same_units(percent, Number { units: Integer.from_int(100), scale: 0 })
-  larger = if x.abs().compare(y.abs()) <= 0 { y.abs() } else { x.abs() }
-  x.sub(y).abs().mul(all).compare(larger.mul(share)) <= 0
+  (share, all) = in_same_units(percent, Number { units: :small(100), scale: 0 })
+  larger = if x.abs().is_at_most(y.abs()) { y.abs() } else { x.abs() }
+  x.distance_to(y).times(all).is_at_most(larger.times(share))
 }
 
-fn in_same_units(first: Number, second: Number) -> (Integer, Integer) {
+fn in_same_units(first: Number, second: Number) -> (Whole, Whole) {
   scale = min(first.scale, second.scale)
   (first.units_at(scale), second.units_at(scale))
 }
@@ -119,7 +141,8 @@ fn Number.round_up(self) -> (Integer, Int) {
 
   dropped = max(@digit_count() - shown_digits, 0)
   proof big.exponents_add(10, dropped, @scale + max_digits)
-  units = @units.div_rounded(Integer.from_int(10).pow(dropped), :up) else panic("a power isn't 0")
+  step = Integer.from_int(10).pow(dropped)
+  units = @units.integer().div_rounded(step, :up) else panic("a power isn't 0")
   (units, @scale + dropped)
 }
 

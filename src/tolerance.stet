@@ -3,8 +3,8 @@
 part proofs/tolerance
 
 import big
-import decimal { Written }
-import ./number { Number, Scale, max_digits, unit, value_of }
+import decimal
+import ./number { Number, Scale, digit_at, max_digits, unit, value_of }
 
 // How many of a tolerance's digits the quick comparison keeps. That leaves an Int room for values
 // some 1e13 times as large.
@@ -86,11 +86,6 @@ fn read_roughly(text: Str, grid: Scale) -> Rough? {
 
   proof dropped_digits_are_small(digits, scale, grid, kept, units)
   if written.is_negative { -units } else { units }
-}
-
-fn digit_at(written: Written, at: Size) -> Int {
-  before_point = written.whole.size
-  Int(if at < before_point { written.whole[at] } else { written.fraction[at - before_point] }) - '0'
 }
 
 fn append_digit(units: Rough, digit: Int) -> Rough? {
