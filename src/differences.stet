@@ -12,18 +12,79 @@ pub type Differences { tallies: Map<Text, Tally> = Map() }
 // The cycles whose verdicts name one field.
 type Tally { first: Cycle, odd: [Int; 3] = [0; 3], disputed: Int = 0, widest: Gap? = none }
 
-type Gap { width: Number, cycle: Cycle }
+type Gap { width: Number, cycle: Cycle } where not width.is_negative()
 
 pub fn Differences.new() -> Differences { Differences {} }
 
+// How many cycles with this verdict have been counted for the field.
+pub spec fn Differences.count(self, name: Text, verdict: Verdict) -> Int {
+  tally = @tallies.get(name) else return 0
+  match verdict {
+    :odd_one_out(odd) => tally.odd[Int(odd)]
+    :disputed => tally.disputed
+    :agreed | :unchecked => 0
+  }
+}
+
+// It's -1 if the field has no gap.
+pub spec fn Differences.widest(self, name: Text) -> Int { @tallies.get(name)?.width() else -1 }
+
+spec fn Tally.width(self) -> Int { @widest?.width.value() else -1 }
+
+// The widest gap between two of a row's numbers that disagree, or else -1.
+pub spec fn widest_in(row: Row, name: Str, criterion: Criterion) -> Int {
+  max(
+    gap_in(row, name, :a, :b, criterion),
+    max(gap_in(row, name, :a, :c, criterion), gap_in(row, name, :b, :c, criterion)),
+  )
+}
+
+spec fn gap_in(row: Row, name: Str, x: Computer, y: Computer, criterion: Criterion) -> Int {
+  first = row.record(x)?.fields.get(name) else return -1
+  second = row.record(y)?.fields.get(name) else return -1
+  if criterion.is_met(first, second) { -1 } else { criterion.true_gap(first, second) else -1 }
+}
+
 pub fn Differences.add(edit self, row: Row, line: VerdictLine, standard: Standard) {
-  for name in line.fields {
+  proved require line.verdict.is_disagreement() or line.fields.is_empty()
+  proved require every name in line.fields { line.fields.count_of(name) == 1 }
+  claim every name: Text, verdict: Verdict {
+    @count(name, verdict) == (old self).count(name, verdict) + Int(line.names(name, verdict))
+  }
+
+  claim every name: Text {
+    @widest(name)
+      == if line.fields.has(name) {
+        max((old self).widest(name), widest_in(row, name, standard.asks_of(name)))
+      } else {
+        (old self).widest(name)
+      }
+  }
+
+  for at, name in line.fields {
+    invariant every each: Text, verdict: Verdict {
+      @count(each, verdict)
+        == (old self).count(each, verdict)
+          + Int(line.names(each, verdict) and line.fields[..at].has(each))
+    }
+
+    invariant every each: Text {
+      @widest(each)
+        == if line.fields[..at].has(each) {
+          max((old self).widest(each), widest_in(row, each, standard.asks_of(each)))
+        } else {
+          (old self).widest(each)
+        }
+    }
+
     edit tally = @tallies.get_or_insert(name, Tally { first: row.cycle })
     tally.add(name, row, line.verdict, standard.criterion(name))
   }
 }
 
 fn Tally.add(edit self, name: Str, row: Row, verdict: Verdict, criterion: Criterion) {
+  claim @width() == max((old self).width(), widest_in(row, name, criterion))
+
   if verdict is :odd_one_out(odd) { @odd[Int(odd)] += 1 } else { @disputed += 1 }
   @widen(disagreement(name, row, :a, :b, criterion), row.cycle)
   @widen(disagreement(name, row, :a, :c, criterion), row.cycle)
@@ -32,6 +93,8 @@ fn Tally.add(edit self, name: Str, row: Row, verdict: Verdict, criterion: Criter
 
 // The gap between two computers' values of a field, if they're numbers that disagree.
 fn disagreement(name: Str, row: Row, x: Computer, y: Computer, criterion: Criterion) -> Number? {
+  claim (result?.value() else -1) == gap_in(row, name, x, y, criterion)
+
   first = try row.record(x)?.fields.get(name)
   second = try row.record(y)?.fields.get(name)
   if criterion.accepts(first, second) { none } else { criterion.gap(first, second) }

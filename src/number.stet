@@ -1,4 +1,6 @@
 // Exact arithmetic on decimals, as they're written in a log.
+part proofs/number
+
 import big { Integer, Nat }
 import decimal { Written }
 import ./whole { Whole }
@@ -41,6 +43,13 @@ pub fn Number.read(text: Str) -> Number? {
 const small_digits = 38
 
 fn read_units(written: Written) -> Whole? {
+  spec digits = written.whole.bytes + written.fraction.bytes
+  proved require digits.size > 0 and every digit in digits { '0' <= digit <= '9' }
+  claim (result is none) == (digits.size > max_digits)
+  claim if result is some(units) {
+    units.value() == value_of_digits(digits, 10) * if written.is_negative { -1 } else { 1 }
+  }
+
   size = written.whole.size + written.fraction.size
   if size > small_digits {
     magnitude = try Nat.parse_decimal(written.digits(), max_digits)
@@ -49,7 +58,7 @@ fn read_units(written: Written) -> Whole? {
 
   var units: i128 = 0
   for at in 0..size {
-    invariant units == value_of_digits((written.whole.bytes + written.fraction.bytes)[..at], 10)
+    invariant units == value_of_digits(digits[..at], 10)
 
     units = units * 10 + digit_at(written, at)
   }
@@ -104,10 +113,14 @@ pub fn Number.gap_round_to(self, other: Number, turn: Number) -> Number {
   proved require turn.value() > 0
   claim result.value() == gap_round(turn.value(), @value(), other.value())
 
+  // Wrapping never makes a gap wider, and never makes it negative, which any limit would accept.
+  claim 0 <= result.value() <= gap_between(@value(), other.value())
+
   gap = @gap_to(other)
   scale = min(gap.scale, turn.scale)
   circle = turn.units_at(scale)
   one_way = gap.units_at(scale).remainder(circle)
+  proof remainder_scales(gap.units_at(scale).value(), circle.value(), unit(scale))
   other_way = circle.distance_to(one_way)
   Number { units: if one_way.is_at_most(other_way) { one_way } else { other_way }, scale }
 }
@@ -123,6 +136,14 @@ pub fn Number.is_near(self, other: Number, percent: Number) -> Bool {
   (x, y) = in_same_units(self, other)
   (share, all) = in_same_units(percent, Number { units: :small(100), scale: 0 })
   larger = if x.abs().is_at_most(y.abs()) { y.abs() } else { x.abs() }
+  proof percent_scales(
+    x.value(),
+    y.value(),
+    unit(min(@scale, other.scale)),
+    share.value(),
+    all.value(),
+    unit(min(percent.scale, 0)),
+  )
   x.distance_to(y).times(all).is_at_most(larger.times(share))
 }
 

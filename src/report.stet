@@ -1,7 +1,7 @@
 // Words the bench's events, and adds them up.
 import ./align { Row }
 import ./computer { Computer }
-import ./differences { Differences }
+import ./differences { Differences, widest_in }
 import ./events { Event, Notice, are_in_order }
 import ./incidents { Recorder }
 import ./pages { Pages }
@@ -37,6 +37,11 @@ pub type Report {
     @totals[Int(computer)].judged <= @cycles_so_far()
       and (@totals[Int(computer)].judged == @cycles_so_far())
         == @lines.all(line => not line.absent.has(computer))
+  }
+
+  // Each field's counts match the verdicts.
+  claim every name: Text, verdict: Verdict {
+    @differences.count(name, verdict) == @lines.count(line => line.names(name, verdict))
   }
 
 spec fn Report.has_disagreement(self) -> Bool {
@@ -106,6 +111,17 @@ spec fn verdicts_in(events: [Event]) -> [(Row, Verdict)] {
   events.flat_map(event => if event is :judged(row, verdict) { [(row, verdict)] } else { [] })
 }
 
+// No field's widest gap has shrunk, or is less than a gap in any of these disagreements.
+spec fn Report.has_gaps_of(self, before: Report, events: [Event], standard: Standard) -> Bool {
+  every name: Text {
+    @differences.widest(name) >= before.differences.widest(name) and every event in events {
+      if event is :judged(row, verdict) and verdict.is_disagreement() {
+        @differences.widest(name) >= widest_in(row, name, standard.asks_of(name))
+      }
+    }
+  }
+}
+
 pub fn Report.add(edit self, take events: List<Event>, standard: Standard) -> Pages {
   proved require are_in_order(events, @last, Int.max_value())
   claim carries_on(result.verdicts, old @last, @last)
@@ -113,6 +129,7 @@ pub fn Report.add(edit self, take events: List<Event>, standard: Standard) -> Pa
   claim are_lines_for(result.verdicts, old events)
   claim identical(@lines, old @lines + result.verdicts)
   claim @has_left_out == (old @has_left_out or leave_a_line_out(old events))
+  claim @has_gaps_of(old self, old events, standard)
 
   // The recorder sees every row, and all the evidence that it gives is passed on.
   claim identical(@recorder.verdicts(), (old self).recorder.verdicts() + verdicts_in(old events))
@@ -126,6 +143,7 @@ pub fn Report.add(edit self, take events: List<Event>, standard: Standard) -> Pa
     invariant are_lines_for(pages.verdicts, (old events)[..at])
     invariant identical(@lines, old @lines + pages.verdicts)
     invariant @has_left_out == (old @has_left_out or leave_a_line_out((old events)[..at]))
+    invariant @has_gaps_of(old self, (old events)[..at], standard)
     invariant identical(
       @recorder.verdicts(),
       (old self).recorder.verdicts() + verdicts_in((old events)[..at]),
@@ -160,6 +178,14 @@ fn Report.add_verdict(
   claim identical(@lines, old @lines + pages.verdicts[before..])
   claim @has_left_out == old @has_left_out
   claim identical(@recorder, old @recorder) and identical(pages.evidence, old pages.evidence)
+  claim every name: Text {
+    @differences.widest(name)
+      == if verdict.is_disagreement() {
+        max((old self).differences.widest(name), widest_in(row, name, standard.asks_of(name)))
+      } else {
+        (old self).differences.widest(name)
+      }
+  }
 
   if @last is some(last) and row.cycle - last > 1 {
     gap = VerdictLine.gap(last + 1, row.cycle - 1)

@@ -6,7 +6,7 @@ pub type Rule {
   pub readonly pattern: Text,
   pub readonly criterion: Criterion,
   pieces: List<Text>,  // the pattern, split at its stars
-}
+} where pieces.size > 0
 
 pub data BadLine { number: Int, mistake: Mistake }
 
@@ -44,6 +44,8 @@ fn parse_line(line: [u8], number: Int) -> Rule? {
 }
 
 pub fn Rule.matches(self, name: Str) -> Bool {
+  claim never panics
+
   var rest = name.bytes.strip_prefix(@pieces[0]) else return false
   last = @pieces.size - 1
   if last == 0 { return rest.is_empty() }

@@ -44,6 +44,10 @@ pub spec fn VerdictLine.is_about(self, row: Row, verdict: Verdict) -> Bool {
     and every computer: Computer { @absent.has(computer) == (row.record(computer) is none) }
 }
 
+pub spec fn VerdictLine.names(self, field: Text, verdict: Verdict) -> Bool {
+  @verdict == verdict and @fields.has(field)
+}
+
 pub spec fn VerdictLine.is_gap(self) -> Bool {
   @verdict is :unchecked and every computer: Computer { @absent.has(computer) }
 }

@@ -10,7 +10,16 @@ pub data Standard { options: Map<Text, Criterion> = Map(), book: Rulebook = Rule
 
 const letter_for_letter = Criterion.exact
 
+// A field's option, or else the first rule that matches it.
+pub spec fn Standard.asks_of(self, name: Str) -> Criterion {
+  if @options.get(name) is some(chosen) { return chosen }
+  place = @book.rules.find_where(rule => rule.matches(name)) else return :exact
+  @book.rules[place].criterion
+}
+
 pub fn Standard.criterion(self, name: Str) -> read Criterion {
+  claim identical(result, @asks_of(name))
+
   if @options.get(name) is some(chosen) { return chosen }
   place = @book.find(name) else return letter_for_letter
   @book.rules[place].criterion
@@ -79,10 +88,14 @@ spec fn are_alike(first: Record, second: Record, standard: Standard) -> Bool {
 }
 
 spec fn are_alike_on(name: Text, first: Record, second: Record, standard: Standard) -> Bool {
+  opaque
+
+  claim if first.fields.get(name) == second.fields.get(name) { result }
+
   match (first.fields.get(name), second.fields.get(name)) {
     (none, none) => true
-    (some(x), some(y)) => standard.criterion(name).is_met(x, y)
-    else => standard.criterion(name) is :ignore
+    (some(x), some(y)) => standard.asks_of(name).is_met(x, y)
+    else => standard.asks_of(name) is :ignore
   }
 }
 
@@ -108,6 +121,10 @@ fn compare(row: Row, x: Computer, y: Computer, standard: Standard) -> Pair {
 
 fn Standard.finds_alike(self, first: Record, second: Record) -> Bool {
   claim result == are_alike(first, second, self)
+
+  // It doesn't matter which computer gave which record, and no rule can part two that are the same.
+  claim result == are_alike(second, first, self)
+  claim if first.fields == second.fields or second.fields == first.fields { result }
 
   first.fields.all((name, _) => @accepts(name, first, second))
     and second.fields.all((name, _) => first.fields.has(name) or @ignores(name))
@@ -137,6 +154,8 @@ pub fn differing_fields(row: Row, standard: Standard) -> List<Text> {
     result.has(name)
       == any x: Computer, y: Computer { Int(x) < Int(y) and differ_on(name, row, x, y, standard) }
   }
+
+  claim every name in result { result.count_of(name) == 1 }
 
   var names = Set<Text>()
   standard.add_differences(row, :a, :b, edit names)
