@@ -57,11 +57,7 @@ fn read_units(written: Written) -> Whole? {
   }
 
   var units: i128 = 0
-  for at in 0..size {
-    invariant units == value_of_digits(digits[..at], 10)
-
-    units = units * 10 + digit_at(written, at)
-  }
+  for at in 0..size { units = units * 10 + digit_at(written, at) }
 
   :small(if written.is_negative { -units } else { units })
 }

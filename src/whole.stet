@@ -71,11 +71,5 @@ pub fn Whole.remainder(self, divisor: Whole) -> Whole {
 
   if self is :small(x) and divisor is :small(y) { return :small(x % y) }
   division = @integer().div_rem_floor(divisor.integer()) else panic("the divisor isn't 0")
-  proof big.division_is_unique(
-    @value(),
-    divisor.value(),
-    division.quotient.value(),
-    division.remainder.value(),
-  )
   :large(division.remainder)
 }

@@ -11,11 +11,6 @@ proof fn remainder_scales(gap: Int, turn: Int, size: Int) {
   claim (gap * size) % (turn * size) == (gap % turn) * size
   claim min((gap % turn) * size, turn * size - (gap % turn) * size)
     == min(gap % turn, turn - gap % turn) * size
-
-  big.multiply_both_sides(size, gap, gap / turn * turn + gap % turn)
-  order_scales(turn, gap % turn, size)
-  order_scales(gap % turn, turn - gap % turn, size)
-  big.division_is_unique(gap * size, turn * size, gap / turn, (gap % turn) * size)
 }
 
 proof fn percent_scales(x: Int, y: Int, size: Int, share: Int, all: Int, share_size: Int) {
@@ -23,9 +18,8 @@ proof fn percent_scales(x: Int, y: Int, size: Int, share: Int, all: Int, share_s
   claim is_within_percent(share * share_size, x * size, y * size)
     == (gap_between(x, y) * all <= max(x.abs(), y.abs()) * share)
 
-  order_scales(x, y, size)
-  order_scales(x.abs(), y.abs(), size)
   prove gap_between(x * size, y * size) == gap_between(x, y) * size
   prove max((x * size).abs(), (y * size).abs()) == max(x.abs(), y.abs()) * size
+
   order_scales(gap_between(x, y) * all, max(x.abs(), y.abs()) * share, size * share_size)
 }
