@@ -15,6 +15,7 @@ Build it with `stet release -o out/onevote`, and try it on the sample logs:
     C dropped out at cycle 107
     incident-00000103.txt has 1 disagreement, up to cycle 103
     C rejoined at cycle 110, having missed 3
+    field valve: differed 1 (B odd 1), first at cycle 103
     cycles: 12 (agreed 11, odd one out 1, disputed 0, unchecked 0)
     A: nothing to report
     B: odd one out 1
@@ -27,7 +28,8 @@ makes it judge what's left and sum up.
 | Option | |
 |-|-|
 | `--out FOLDER` | where the results go. It has to be new or empty |
-| `--tolerance FIELD=AMOUNT` | how far apart a measured field's values may be. Other fields have to match letter for letter |
+| `--rules FILE` | how to compare the fields, as below |
+| `--tolerance FIELD=AMOUNT` | how far apart a measured field's values may be |
 | `--ignore FIELD` | a field that isn't compared, such as a timestamp |
 | `--context 5` | how many cycles to save on each side of a disagreement |
 | `--lag 1s` | report a log that keeps a cycle waiting this long |
@@ -42,6 +44,24 @@ Names and values can't hold a space, `=`, `@` or `#`. The field `boot` is option
 compared, and a change in it is a reboot. Blank lines and lines that begin with `#` are skipped, and
 so is a byte-order mark at the start of a file.
 
+## The rules
+A line of the `--rules` file has one of six forms, with spaces or tabs between its words:
+
+    t_*      ignore
+    imu*_ok  exact
+    imu*     within 0.005
+    thrust   within 2%             # of the larger magnitude
+    alt      within 0.5 or 0.01%   # either bound suffices
+    heading  within 0.05 wrap 360  # the shortest way round
+
+A pattern matches a whole name, and `*` stands for any characters, even none. A field takes the first
+rule that matches. `--tolerance` and `--ignore` name one field literally, and outrank the file. With
+`exact` or no rule, values have to match letter for letter, and so does what isn't a number.
+
+The file is read once, at the start. Blank lines, comments from `#` onward and an opening byte-order
+mark are skipped. Any other form, a negative number, `wrap 0` or a pattern that's given twice is an
+error, which names its line.
+
 ## The results
 events.txt has what was printed. Each incident-N.txt has all three computers' lines for the cycles
 around a disagreement, and the values that differ. verdicts.txt has a line for each cycle:
@@ -52,6 +72,14 @@ around a disagreement, and the values that differ. verdicts.txt has a line for e
 | `103 odd=B fields=valve` | The other two agree, and B differs from both |
 | `104 disputed fields=pitch` | Some differ, but there's no odd one out, or only two records |
 | `105 unchecked absent=B,C` | There weren't two records. Cycles that nobody logged share a line, as `106-120` |
+
+The summary writes fields.txt, with a line for each field that differed, most often first:
+
+    field alt: differed 4 (A odd 1, C odd 2, disputed 1), first at cycle 101, widest gap 12.5 at cycle 103
+
+The widest gap is the largest between two numbers that disagreed, rounded up to six digits. The first
+ten lines are printed too, and then each rule that no field took, as in `unused rule at line 4: pich`.
+Neither changes the exit code.
 
 It exits with 0 if all three agreed on every cycle, 1 if there was a disagreement, 2 for an error,
 and 3 if nothing disagreed but some cycle lacked a record or some line was left out.
@@ -70,7 +98,9 @@ and 3 if nothing disagreed but some cycle lacked a record or some line was left 
 - The bench mustn't wait for a rebooting computer, and no count may tick faster than the bench's.
 - Preallocated logs need `--once`, and rotations that pass unseen show as absent cycles.
 - Output that nobody reads makes the watcher wait, and so does a read that hangs.
-- Lines may be any length, so long ones take more memory.
+- Lines may be any length, so long ones take more memory. So does each field that has ever differed.
+- Each new field name is tried against the rules in turn. With new names in every cycle, hundreds of
+  patterns that begin with `*` can double the time of a run.
 - Each bench run needs its own watcher.
 
 ## What's proved, and what's tested
@@ -108,9 +138,19 @@ repeats and copied lines.
 
 **A computer is blamed exactly when the other two agree and it differs from both.**
 - Any other difference gets `disputed`.
-- "Within the tolerance" is exact for the decimals as they're written.
-- Only tested: splitting a line into fields, reading the options, accepting every valid tolerance,
-  and telling that two logs are one file. What counts as a number is left to the standard library.
+- A field is compared by its option, or else the first rule that matches, or else letter for letter.
+- Tolerances, percentages and wrapping are exact for the decimals as they're written, and it never
+  matters which computer gave which value.
+- Only tested: splitting a line into fields, reading the options and the rules, matching a pattern to
+  a name, accepting every valid tolerance, and telling that two logs are one file. What counts as a
+  number is left to the standard library.
+
+**Each field's counts match the verdicts, and its widest gap is never understated.**
+- Each count is the number of lines sent to verdicts.txt that have that verdict and name the field.
+- The gap that's kept is the largest between two numbers that disagreed on the field, and rounding it
+  never makes it smaller.
+- Only tested: that the summary goes by the same rules as the vote, the cycles that it names, the
+  order of its lines, turning them into text, and finding unused rules.
 
 **Every disagreement is saved with the cycles around it.**
 - It goes in one incident's file with the `--context` logged cycles on each side, or as many as the
@@ -133,13 +173,14 @@ reported as left out. It ends as a disagreement just when some verdict is one. I
 unless every log was read to its end and the results were synced. Only tested: that each line that's
 left out is reported, and the numbers of the exit codes.
 
-Everything else is only tested, such as the notices, the summary, signals, and the limit on memory.
-It isn't proved that the program finishes, or that it never panics. Overflow, some indexes, and that
-the clock never goes back are checked at run time, and a failed check stops the run.
+Everything else is only tested, such as the notices, the rest of the summary, signals, and the limit
+on memory. It isn't proved that the program finishes, or that it never panics. Overflow, some
+indexes, and that the clock never goes back are checked at run time, and a failed check stops the run.
 
 The tests compare whole benches with a model while logs flush at random times, rotate, copy and
 resend logs at random, fail reads, and cut the power as results are saved. test/live.py runs the
 built program beside three real writers, and test/loggers.py on a long log that's copied.
+test/rules.py compares its summaries with a model in exact fractions, and times it with 300 rules.
 
 Three logs of a million cycles each, 410 MB in all, took 3 seconds and 13 MB of memory.
 
