@@ -12,7 +12,8 @@ pub type Differences { tallies: Map<Text, Tally> = Map() }
 // The cycles whose verdicts name one field.
 type Tally { first: Cycle, odd: [Int; 3] = [0; 3], disputed: Int = 0, widest: Gap? = none }
 
-type Gap { width: Number, cycle: Cycle } where not width.is_negative()
+type Gap { width: Number, cycle: Cycle }
+  claim @width.value() >= 0
 
 pub fn Differences.new() -> Differences { Differences {} }
 
@@ -102,6 +103,8 @@ fn disagreement(name: Str, row: Row, x: Computer, y: Computer, criterion: Criter
 
 // A tie goes to the earlier cycle.
 fn Tally.widen(edit self, take gap: Number?, cycle: Cycle) {
+  proved require (gap?.value() else 0) >= 0
+
   width = gap else return
   if @widest is some(widest) and width.is_at_most(widest.width) { return }
   @widest = Gap { width, cycle }
