@@ -28,12 +28,17 @@ pub spec fn Differences.count(self, name: Text, verdict: Verdict) -> Int {
 }
 
 // It's -1 if the field has no gap.
-pub spec fn Differences.widest(self, name: Text) -> Int { @tallies.get(name)?.width() else -1 }
+pub spec fn Differences.widest(self, name: Text) -> Int {
+  claim result >= -1
+
+  @tallies.get(name)?.width() else -1
+}
 
 spec fn Tally.width(self) -> Int { @widest?.width.value() else -1 }
 
 // The widest gap between two of a row's numbers that disagree, or else -1.
 pub spec fn widest_in(row: Row, name: Str, criterion: Criterion) -> Int {
+  opaque
   max(
     gap_in(row, name, :a, :b, criterion),
     max(gap_in(row, name, :a, :c, criterion), gap_in(row, name, :b, :c, criterion)),
@@ -44,6 +49,13 @@ spec fn gap_in(row: Row, name: Str, x: Computer, y: Computer, criterion: Criteri
   first = row.record(x)?.fields.get(name) else return -1
   second = row.record(y)?.fields.get(name) else return -1
   if criterion.is_met(first, second) { -1 } else { criterion.true_gap(first, second) else -1 }
+}
+
+pub proof fn only_differences_have_gaps(row: Row, standard: Standard) {
+  claim every name: Text {
+    widest_in(row, name, standard.asks_of(name)) == -1
+      or vote.differing_fields(row, standard).has(name)
+  }
 }
 
 pub fn Differences.add(edit self, row: Row, line: VerdictLine, standard: Standard) {

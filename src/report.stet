@@ -206,6 +206,9 @@ fn Report.add_verdict(
   }
 
   line = VerdictLine.of(row, verdict, standard)
+
+  // The fields that the line doesn't name have no gap to add.
+  proof differences.only_differences_have_gaps(row, standard)
   @differences.add(row, line, standard)
   pages.verdicts.push(line)
   @lines = proof_only(@lines + pages.verdicts[before..])
