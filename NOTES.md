@@ -1,12 +1,15 @@
 # Notes
 
 ## Open questions
-- **Does a field take a rule in a cycle that only one computer logged?** It does, since that record
-  wasn't left out. So does one in a record that's still waiting when a signal cuts the run short.
-- **May a rules file hold bytes that aren't UTF-8?** Only in a comment, such as a degree sign from an
-  old editor. Anywhere else they make a bad line.
-- **Are `a*` and `a**` one pattern given twice?** No, only the same text is. The later one is
-  reported as unused.
+- **Is a count that restarted during start-up believed once it reaches `--from`?** Only if it has
+  rejoined the bench's, since its own "cycle 100" isn't the others' (rule 2). The restart isn't
+  reported, but its records from CYCLE on are, as off the bench's count. That holds even if all three
+  restarted, as it does without `--from`.
+- **Does a corrupt number end a start-up, as in `50, 4197, 52` with `--from 100`?** No, that's no
+  record of cycle 4197 (rule 2), so it's skipped too. A line that's left out between it and the next
+  record is reported, since it isn't known to be corrupt until then.
+- **What's said of a log that ends during its start-up, while another goes on?** That it `ends before`
+  the first cycle, as an empty log does.
 
 ## Rules that must always hold
 1. A log that's merely slow to flush is never accused of a wrong value.
@@ -22,6 +25,8 @@
 9. Whether two values agree is exact for the decimals as written, and never depends on which computer
    gave which.
 10. Each field's counts match the verdicts, and its widest gap is never understated.
+11. No cycle before `--from` gets a verdict, or counts in the summary.
+12. Without `--from`, no log has a start-up, so nothing is skipped as one.
 
 ## Other rules
 - A `--tolerance` is absolute. A rule's may also be a percentage of the larger magnitude, or go the
@@ -31,6 +36,10 @@
 - A field that only some of the records have is a difference, unless it's ignored.
 - A field takes the first rule that matches its whole name. `boot` takes none, and nor does a field
   that `--tolerance` or `--ignore` names.
+- A field takes its rule even in a cycle that only one computer logged, or in a record that's still
+  waiting when a signal cuts the run short.
+- A rules file may only hold bytes that aren't UTF-8 in a comment.
+- Only the same text is a pattern given twice. `a**` after `a*` is reported as unused.
 - An incident shows a `within` rule with its numbers as they were written, and single spaces.
 - Every summary writes fields.txt, even that of a run that's cut short or couldn't read a log.
 - A field's widest gap is between two numbers that disagreed, even if two that agreed were further
@@ -57,6 +66,11 @@
 - A log has caught up once it has gone for `--patience` without lagging.
 - A computer's line of the summary ends with `lags N` and `silences N`, which are how often each was
   printed. A zero is omitted, and neither changes the exit code.
+- A start-up's records are among a log's last 1,000. One that's sent again after the start-up is
+  reported as a repeat, and is no restart (rule 7).
+- Until the first verdict, a log is waited for while its start-up keeps giving records on the bench's
+  count. It may be said to lag, but not to be silent.
+- `--from` is refused above 9223372036854775807, which is the highest cycle that a record can have.
 - Logs are read from the top. Files that were rotated before the watcher started aren't read.
 - One byte-order mark is skipped at the very start of any file.
 - After a rename, the old file is read until a newer one holds more than comments and blank lines.
