@@ -19,6 +19,7 @@ const item_weight = 64
 
 pub type Bench {
   pub readonly standard: Standard,
+  pub readonly from: Cycle,  // where the test proper begins
   timing: Timing,
   read_ahead: Size,
   now: MonotonicTime,
@@ -32,6 +33,9 @@ pub type Bench {
 // What's known about one computer.
 type Lane {
   pulse: Pulse,
+  // Whether its start-up is over. That still goes through `recent` and `counter`, or a line of it
+  // that's sent again would look like a restart, and a restarted count like the bench's.
+  has_begun: Bool,
   recent: Recent = Recent.new(),
   counter: Counter = Counter.new(),
   lined_up_early: Cycle? = none,  // the counter's held record, if the aligner already has it
@@ -44,17 +48,30 @@ type Lane {
   has_ended: Bool = false,
 }
 
+// Whether the computer is on its own count, and that has been reported.
+fn Lane.is_known_off_count(self) -> Bool { @has_begun and not @counter.is_in_step() }
+
 // A notice waits for the records that came before it in its log, so that it's reported in order.
 type WaitingNotice { after: Cycle?, notice: Notice }
 
+// With `from`, each log's start-up is skipped: all before its first record of that cycle or later.
 pub fn Bench.new(
   take standard: Standard,
   timing: Timing,
   now: MonotonicTime,
   read_ahead: Size = default_read_ahead,
+  from: Cycle? = none,
 ) -> Bench {
-  lane = Lane { pulse: Pulse.new(now) }
-  Bench { standard, timing, read_ahead, now, aligner: Aligner.new(), lanes: [lane, lane, lane] }
+  lane = Lane { pulse: Pulse.new(now), has_begun: from is none }
+  Bench {
+    standard,
+    from: from else 0,
+    timing,
+    read_ahead,
+    now,
+    aligner: Aligner.new(),
+    lanes: [lane, lane, lane],
+  }
 }
 
 // Take `now` before reading, so that a log is never found silent for a time that it wasn't read.
@@ -117,16 +134,17 @@ pub fn Bench.add_line(edit self, computer: Computer, line: [u8]) {
     not @lane(computer).pulse.is_quiet(@now, @timing)
   }
 
-  parsed = record.parse(line) catch damage { return @notice(computer, :unreadable(damage)) }
+  parsed = record.parse(line) catch damage { return @leave_out(computer, :unreadable(damage)) }
   latest = parsed else return
   cycle = latest.cycle
-  if not @lane(computer).recent.add(latest) { return @notice(computer, :repeated(cycle)) }
+  if not @lane(computer).recent.add(latest) { return @leave_out(computer, :repeated(cycle)) }
   lined_up = @lane(computer).lined_up_early.take()
   findings = @lane(computer).counter.add(latest)
   for finding in take findings {
     match take finding {
+      :in_step(entry) if entry.cycle < @from => {}
       :in_step(entry) => if entry.cycle != lined_up { @add_record(computer, entry) }
-      :noticed(notice) => @notice(computer, notice)
+      :noticed(notice) => @notice_count(computer, notice)
     }
   }
 
@@ -135,6 +153,24 @@ pub fn Bench.add_line(edit self, computer: Computer, line: [u8]) {
   if @newest(computer) == cycle and not @aligner.has_passed(cycle) {
     @lane(computer).pulse.hear(@now)
   }
+}
+
+// Reports a line that never reaches the counter, unless it's part of the start-up.
+pub fn Bench.leave_out(edit self, computer: Computer, take notice: Notice) {
+  if not @is_starting_up(computer) { @notice(computer, notice) }
+}
+
+// The record that ends a start-up may still be held.
+fn Bench.is_starting_up(self, computer: Computer) -> Bool {
+  lane = @lane(computer)
+  not lane.has_begun and not (lane.counter.held is some(entry) and entry.cycle >= @from)
+}
+
+// Reports what the counter found, unless it's part of the start-up. It tells of a reboot before the
+// record that shows it, so the record that ends a start-up is no reboot.
+fn Bench.notice_count(edit self, computer: Computer, take notice: Notice) {
+  if notice is :out_of_step(cycle) and cycle >= @from { @lane(computer).has_begun = true }
+  if @lane(computer).has_begun { @notice(computer, notice) }
 }
 
 // The cycle of the log's latest record, if that's held or waiting.
@@ -150,11 +186,13 @@ fn Bench.line_up_held(edit self, computer: Computer) {
 
   if @lane(computer).lined_up_early is not none { return }
   entry = @lane(computer).counter.held else return
+  if entry.cycle < @from { return }
   @lane(computer).lined_up_early = entry.cycle
   @add_record(computer, entry)
 }
 
 fn Bench.add_record(edit self, computer: Computer, take entry: Record) {
+  @lane(computer).has_begun = true
   (cycle, bytes) = (entry.cycle, weight(entry))
   if @aligner.add(computer, entry) {
     @lane(computer).waiting_bytes += bytes
@@ -382,7 +420,7 @@ fn Bench.follow(edit self, computer: Computer, row: Row) -> Notice? {
   if was_absent { return none }
 
   // A jump back to the bench's count is believed if it's the log's last record.
-  is_on_count = lane.counter.is_in_step() or lane.counter.held is not none
+  is_on_count = not lane.is_known_off_count() or lane.counter.held is not none
   if lane.has_ended and not has_more and is_on_count { return :log_ended(row.cycle) }
   if lane.last_judged is none { :absent_at_start(row.cycle) } else { :dropped_out(row.cycle) }
 }

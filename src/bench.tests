@@ -1,10 +1,11 @@
 import ./helpers { bench_standard }
 import ./rulebook { Rulebook }
 import ./rules
+import ./verdicts { VerdictLine }
 import ./vote { Verdict }
 
-fn new_bench(read_ahead: Size = default_read_ahead) -> Bench {
-  Bench.new(bench_standard(), Timing { lag: 1s, patience: 5s }, Clock.monotonic(), read_ahead)
+fn new_bench(read_ahead: Size = default_read_ahead, from: Cycle? = none) -> Bench {
+  Bench.new(bench_standard(), Timing { lag: 1s, patience: 5s }, Clock.monotonic(), read_ahead, from)
 }
 
 fn Bench.add_lines(edit self, computer: Computer, lines: Str) {
@@ -20,8 +21,8 @@ fn Bench.story(edit self) -> List<Text> {
 }
 
 // The story of three finished logs, whose lines are separated by semicolons.
-fn replay(logs: [Str]) -> List<Text> {
-  var bench = new_bench()
+fn replay(logs: [Str], from: Cycle? = none) -> List<Text> {
+  var bench = new_bench(from: from)
   for computer in Computer.all {
     bench.add_lines(computer, logs[Int(computer)])
     bench.end_log(computer)
@@ -471,4 +472,80 @@ test "a record that comes after its verdict takes no rule" {
   _ = bench.after(5s)
   expect bench.after(0s, c: "@1 y=1") == ["C's record of cycle 1 came after the verdict"]
   expect bench.standard.book.unused().size == 1
+}
+
+// The story from cycle 5 on, of this log of C's beside two healthy ones that end at cycle 6.
+fn replay_from_5(c: Str) -> List<Text> {
+  whole = "@3 x=3;@4 x=4;@5 x=5;@6 x=6"
+  replay([whole, whole, c], from: 5)
+}
+
+test "nothing is said of a start-up, and the record that ends it is no reboot" {
+  startup = each(
+    "@4 boot=1",
+    "@1 boot=1;noise",
+    "@1;@3",
+    "@3 boot=1;@4 boot=1;@3 boot=1",
+    "@4;@4",
+    "@2 boot=0;@0 boot=1;@1 boot=1",
+    "@2;@6 x=3;@4;noise",
+  )
+  expect replay_from_5("{startup};@5 boot=2 x=5;@6 boot=2 x=6") == ["5 agreed", "6 agreed"]
+}
+
+test "all is reported after the record that ends a start-up, even while that's held" {
+  story = replay_from_5("@{each(1, 4)} boot=1;@5 boot=1 x=5;noise;@6 boot=2 x=6")
+  expect story.filter(line => line.starts_with("C")) == [
+    "C has a line that's left out, since it doesn't begin with @ and a cycle number",
+    "C rebooted (boot 2)",
+  ]
+}
+
+test "a start-up's line that's sent again later is a repeat, and no restart" {
+  expect replay_from_5("@4 boot=1 x=4;@5 boot=1 x=5;@4 boot=1 x=4;@6 boot=1 x=0")
+    == ["5 agreed", "C logged cycle 4 again, and the repeat is left out", "6 odd C"]
+}
+
+test "a count that restarted during start-up isn't compared just because it gets far enough" {
+  expect replay_from_5("@3;@0;@1;@2;@3;@4;@5 x=9") == [
+    "C is off the bench's count, so its records are left out",
+    "C has no record of the first cycle, 5",
+    "5 agreed",
+    "6 agreed",
+  ]
+}
+
+test "a log that ends during its start-up is like an empty one" {
+  expect replay_from_5(each("@3;@4", "@1;@4", "@3;@0", "noise")) == replay_from_5("")
+}
+
+// Each computer's count may jump, fall, stick or reboot at any record. `none` is a damaged line.
+test "whatever the logs hold, skipping the start-up only takes away the earlier verdicts" (
+  lines: List<(Computer, (Few, Bool, Bool)?)>,
+  from: Few,
+) {
+  var whole = new_bench(), skipping = new_bench(from: from)
+  for (computer, entry) in lines {
+    line: Text = if entry is some((cycle, boot, x)) {
+      "@{cycle} boot={boot} x={x}"
+    } else {
+      "noise"
+    }
+
+    whole.add_line(computer, line)
+    skipping.add_line(computer, line)
+  }
+
+  expect skipping.final_verdicts() == whole.final_verdicts().filter(line => line.first >= from)
+}
+
+fn Bench.final_verdicts(edit self) -> List<VerdictLine> {
+  for computer in Computer.all { @end_log(computer) }
+  @advance().filter_map(event => {
+    if event is :judged(row, verdict) {
+      some(VerdictLine.of(row, verdict, @standard))
+    } else {
+      none
+    }
+  })
 }

@@ -1,4 +1,4 @@
-// onevote A B C --out FOLDER [--rules FILE] [--tolerance FIELD=AMOUNT]... [--once]
+// onevote A B C --out FOLDER [--rules FILE] [--tolerance FIELD=AMOUNT]... [--from CYCLE] [--once]
 //
 // Lines up three flight computers' logs by cycle, and says which one disagrees.
 import cli
@@ -10,6 +10,7 @@ import ./bench { Bench }
 import ./counter { Counter }
 import ./criterion { Criterion }
 import ./pulse { Timing }
+import ./record { Cycle }
 import ./results { Results }
 import ./rulebook { Rulebook }
 import ./rules
@@ -43,6 +44,7 @@ data Options {
   rules: cli.File?,                // a file that says how to compare the fields
   tolerances: List<(Text, Text)>,  // how far apart a measured field's values may be
   ignored: List<Text>,             // a field that isn't compared, such as a timestamp
+  from: Cycle?,                    // skip each log's start-up, until it reaches this cycle
   context: Size = 5,               // how many cycles to save on each side of a disagreement
   lag: Wait = 1s,                  // report a log that keeps a cycle waiting this long
   patience: Wait = 5s,             // go on without a log that's silent this long
@@ -59,6 +61,7 @@ Options is cli.Cli {
   rules as "--rules FILE"
   tolerances as "-t --tolerance FIELD=AMOUNT"
   ignored as "-i --ignore FIELD"
+  from as "--from CYCLE"
   context as "--context CYCLES"
   lag as "--lag TIME"
   patience as "--patience TIME"
@@ -94,6 +97,7 @@ fn run(options: Options) -> u8 {
     logs: [options.a.path(), options.b.path(), options.c.path()],
     folders: [folder_of(options.a), folder_of(options.b), folder_of(options.c)],
     standard: read_standard(options),
+    from: options.from,
     context: options.context,
     timing: Timing { lag: options.lag, patience: options.patience },
     once: options.once,

@@ -1,5 +1,6 @@
 // These tests run the real main on a simulated machine. The scripts in test/ use a real one.
 import file_details
+import io
 import sim
 import tasks
 import server/scenarios {
@@ -679,5 +680,110 @@ test "only two numbers that disagree have a gap" with scenarios {
     """
   with_logs(a, b, c, () => {
     expect replay_by(file) == CommandResult { exit_code: 1, stdout }
+  })
+}
+
+const banner = "FSW 4.2 starting\n"
+const three_agreed = "cycles: 3 (agreed 3, odd one out 0, disputed 0, unchecked 0)\n"
+
+test "a start-up's banners, wrong values and reboots are skipped" with scenarios {
+  b = "{banner}@96 boot=1 x=0\n@97 boot=1 x=50\n{records(98, 102)}"
+  c = banner + records(95, 96) + banner + records(99, 102, "boot=2 ")
+  with_logs(banner + records(94, 102), b, c, () => {
+    expect replay("--from 100") == CommandResult { stdout: three_agreed + nothing_to_report }
+    expect verdicts() == ["100 agreed", "101 agreed", "102 agreed"]
+  })
+}
+
+test "the first cycle is judged, and its incident has nothing of the start-up" with scenarios {
+  log = records(98, 102)
+  stdout = """
+    cycle 100: C is the odd one out (x), see incident-00000100.txt
+    incident-00000100.txt has 1 disagreement, up to cycle 100
+    field x: differed 1 (C odd 1), first at cycle 100, widest gap 3 at cycle 100
+    cycles: 3 (agreed 2, odd one out 1, disputed 0, unchecked 0)
+    A: nothing to report
+    B: nothing to report
+    C: odd one out 1
+
+    """
+  with_logs(log, log.replace("x=99", "x=0"), log.replace("x=100", "x=103"), () => {
+    expect replay("--from 100") == CommandResult { exit_code: 1, stdout }
+    evidence = read_file("out/incident-00000100.txt") else ""
+    expect evidence.count("@") == 9 and not evidence.contains("@9")
+  })
+}
+
+test "a computer that lacks the first cycle joins, though it logged during start-up"
+    with scenarios {
+  stdout = """
+    C has no record of the first cycle, 100
+    C joined at cycle 102
+    cycles: 5 (agreed 5, odd one out 0, disputed 0, unchecked 0)
+    A: nothing to report
+    B: nothing to report
+    C: absent 2
+
+    """
+  c = records(98, 99) + records(102, 104, "boot=2 ")
+  with_logs(records(98, 104), records(98, 104), c, () => {
+    expect replay("--from 100") == CommandResult { exit_code: 3, stdout }
+  })
+}
+
+test "a run begins at a cycle that was logged, and a start-up's fields take no rule"
+    with scenarios {
+  log = records(96, 97).replace("\n", " selftest=1\n") + records(103, 105)
+  stdout = "unused rule at line 1: selftest\n{three_agreed}{nothing_to_report}"
+  with_logs(log, log, log, () => {
+    expect replay_by("selftest ignore\nx within 1\n", "--from 100") == CommandResult { stdout }
+    expect verdicts() == ["103 agreed", "104 agreed", "105 agreed"]
+  })
+}
+
+test "a count that restarts below --from after its start-up is reported" with scenarios {
+  stdout = """
+    C rebooted (boot 2)
+    C restarted its count at 0
+    C is off the bench's count, so its records are left out
+    C dropped out at cycle 103
+    C rejoined at cycle 106, having missed 3
+    cycles: 9 (agreed 9, odd one out 0, disputed 0, unchecked 0)
+    A: nothing to report
+    B: nothing to report
+    C: absent 3, reboots 1, count restarts 1, records off the bench's count 2
+
+    """
+  c = records(98, 102) + records(0, 1, "boot=2 ") + records(106, 108, "boot=2 ")
+  with_logs(records(98, 108), records(98, 108), c, () => {
+    expect replay("--from 100") == CommandResult { exit_code: 3, stdout }
+  })
+}
+
+test "--from 0 skips a banner, which is reported without it" with scenarios {
+  log = banner + records(0, 2)
+  with_logs(log, log, log, () => {
+    expect replay("--from 0") == CommandResult { stdout: three_agreed + nothing_to_report }
+    whole = run_command("a b c --once --out whole")
+    expect whole.exit_code == 3 and whole.stdout.ends_with("C: unreadable lines 1\n")
+  })
+}
+
+test "logs that never reach --from are summed up as empty ones" with scenarios {
+  log = records(97, 99)
+  c = banner + records(97, 98) + each("", "@100 boot=1 x=1")
+  stdout = "cycles: 0 (agreed 0, odd one out 0, disputed 0, unchecked 0)\n{nothing_to_report}"
+  with_logs(log, log.replace("x=98", "x=0"), c, () => {
+    expect replay("--from 100") == CommandResult { exit_code: 3, stdout }
+  })
+}
+
+test "a --from that's no cycle is refused before the folder is made" with scenarios {
+  with_logs(records(0, 2), records(0, 2), records(0, 2), () => {
+    result = replay("--from {each("1.5", "-1", "1e3", "ten", "", "9223372036854775808")}")
+    expect result.exit_code == 2 and result.stdout == "" and result.stderr.contains("--from")
+    main_host().run_function(() => {
+      expect not (io.exists("out") catch e { panic("{e}") })
+    })
   })
 }

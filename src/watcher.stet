@@ -8,6 +8,7 @@ import ./computer { Computer }
 import ./events
 import ./follow { Follower, Piece }
 import ./pulse { Timing }
+import ./record { Cycle }
 import ./report { Outcome, Report }
 import ./results { Results }
 import ./vote { Standard }
@@ -16,6 +17,7 @@ pub data Plan {
   logs: [Path; 3],
   folders: [Path; 3],  // the ones that the logs are in
   standard: Standard,
+  from: Cycle? = none,
   context: Size,
   timing: Timing,
   once: Bool,
@@ -52,7 +54,7 @@ pub fn run(plan: Plan, out: Path, signals: SignalQueue) -> Outcome {
 
   var watcher = Watcher {
     followers: open_logs(plan),
-    bench: Bench.new(plan.standard, plan.timing, Clock.monotonic()),
+    bench: Bench.new(plan.standard, plan.timing, Clock.monotonic(), from: plan.from),
     report: Report.new(plan.context),
     results: Results.create(out),
   }
@@ -190,7 +192,7 @@ fn deliver(edit to: Bench, computer: Computer, piece: Piece) {
 
   match piece {
     :line(line) => to.add_line(computer, line.text())
-    :stump => to.notice(computer, :unreadable(:unfinished))
+    :stump => to.leave_out(computer, :unreadable(:unfinished))
     :copied(number) => to.hear_copy(computer, number)
     :rotated => to.notice(computer, :rotated)
     :truncated => to.notice(computer, :truncated)
