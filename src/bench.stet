@@ -142,17 +142,19 @@ pub fn Bench.add_line(edit self, computer: Computer, line: [u8]) {
   findings = @lane(computer).counter.add(latest)
   for finding in take findings {
     match take finding {
-      :in_step(entry) if entry.cycle < @from => {}
+      :in_step(entry) if entry.cycle < @from => @hear(computer, entry.cycle)
       :in_step(entry) => if entry.cycle != lined_up { @add_record(computer, entry) }
       :noticed(notice) => @notice_count(computer, notice)
     }
   }
 
-  // Only a record that can still be compared is a sign of life. Otherwise a counter that's stuck,
-  // or that started from 0 long after the others, would hold them up.
-  if @newest(computer) == cycle and not @aligner.has_passed(cycle) {
-    @lane(computer).pulse.hear(@now)
-  }
+  if @newest(computer) == cycle { @hear(computer, cycle) }
+}
+
+// Only a record that's ahead of the verdicts is a sign of life. Otherwise a counter that's stuck,
+// or that started from 0 long after the others, would hold them up.
+fn Bench.hear(edit self, computer: Computer, cycle: Cycle) {
+  if not @aligner.has_passed(cycle) { @lane(computer).pulse.hear(@now) }
 }
 
 // Reports a line that never reaches the counter, unless it's part of the start-up.
@@ -366,9 +368,9 @@ fn Bench.check_pulses(edit self) {
     if not @lane(computer).is_read_out { continue }
     waited = @waited_for(computer)
 
-    // A computer that's on its own count has been reported already, so it isn't called slow or
-    // silent. The others still have to go on without it.
-    if not @lane(computer).counter.is_in_step() {
+    // A computer that has been reported as on its own count isn't also called slow or silent. The
+    // others still have to go on without it.
+    if @lane(computer).is_known_off_count() {
       _ = @lane(computer).pulse.falls_silent(waited, @now, @timing)
       continue
     }

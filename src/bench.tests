@@ -549,3 +549,36 @@ fn Bench.final_verdicts(edit self) -> List<VerdictLine> {
     }
   })
 }
+
+test "no log lags or is silent for a cycle of the start-up" {
+  var bench = new_bench(from: 5)
+  expect bench.after(0s, "@3;@4", "@3;@4").is_empty() and bench.after(1h).is_empty()
+  expect bench.after(0s, "@5", "@5").is_empty()
+  expect bench.after(500ms, c: "@5") == ["5 agreed"] and bench.after(1h).is_empty()
+}
+
+test "a log that's still giving its start-up lags, and is waited for" {
+  var bench = new_bench(from: 5), story = bench.after(0s, "@5", "@5")
+  for cycle in 1..=5 { story.append(bench.after(4s, c: "@{cycle}")) }
+  expect story == ["C lags: cycle 5 has waited 4.0s for it", "5 agreed"]
+}
+
+test "the other two go on without a log that's stuck in its start-up" {
+  var bench = new_bench(from: 9)
+  (first, next) = each(("@4", ""), ("@1;@4", ""), ("@4", "noise"), ("@4", "@4"), ("@4", "@0"))
+  _ = bench.after(0s, "@9", "@9", first)
+  expect bench.after(4s, c: next) == ["C lags: cycle 9 has waited 4.0s for it"]
+  expect bench.after(1s) == [
+    "C is silent: cycle 9 has waited 5.0s for it",
+    "C has no record of the first cycle, 9",
+    "9 agreed",
+  ]
+}
+
+test "a start-up that comes after the first verdict isn't late, and holds nobody up" {
+  var bench = new_bench(from: 5)
+  _ = bench.after(0s, "@5", "@5")
+  _ = bench.after(5s, "@6", "@6")
+  expect bench.after(5s, c: "noise;@3;@4") == ["6 agreed"]
+  expect bench.after(0s, c: "@5") == ["C's record of cycle 5 came after the verdict"]
+}

@@ -787,3 +787,30 @@ test "a --from that's no cycle is refused before the folder is made" with scenar
     })
   })
 }
+
+test "a watch reports what happens to a file during start-up, but not to its lines" with scenarios {
+  with_logs("{banner}@1 x=", "{records(1, 2)}@3 x=", "", () => {
+    remove_file("c")
+    process = start_command("a b c --out out --from 100")
+    wait(10s)
+    main_host().run_function(() => {
+      io.rename("a", "a.1") catch e { panic("{e}") }
+    })
+
+    for log in ["a", "b", "c"] {
+      write_file(log, records(98, 99))
+      wait(1s)
+    }
+
+    for log in ["a", "b", "c"] { write_file(log, records(98, 102)) }
+    wait(1s)
+    expect verdicts() == ["100 agreed", "101 agreed", "102 agreed"]
+    expect process.stdout().lines() == [
+      "C's log can't be opened yet: no such file or folder",
+      "A's log was rotated",
+      "B's log was cut back, and is being read from the top",
+    ]
+    process.signal(:int)
+    expect process.wait_for_exit(1s) == 0
+  })
+}

@@ -6,7 +6,7 @@ with Fs, Disk, FileInfo, FileControl = FakeDisk.new(), Stdout = FakeStdout.new()
 
 fn append(log: Str, text: Str) { io.open_to_write("./{log}").add(text) }
 
-fn new_watcher(read_ahead: Size = bench.default_read_ahead) -> Watcher {
+fn new_watcher(read_ahead: Size = bench.default_read_ahead, from: Cycle? = none) -> Watcher {
   standard = Standard {}
   timing = Timing { lag: 1h, patience: 5s }
   plan = Plan {
@@ -20,7 +20,7 @@ fn new_watcher(read_ahead: Size = bench.default_read_ahead) -> Watcher {
 
   Watcher {
     followers: open_logs(plan),
-    bench: Bench.new(standard, timing, Clock.monotonic(), read_ahead),
+    bench: Bench.new(standard, timing, Clock.monotonic(), read_ahead, from),
     report: Report.new(plan.context),
     results: Results.create("out"),
   }
@@ -93,4 +93,13 @@ test "a record that jumped isn't believed if the rest of its log can't be read" 
   fail_next_read_of(:c)
   watcher.take_turn(is_finishing: true)
   expect io.read_text("out/verdicts.txt") == "1 agreed\n2 agreed absent=C\n3 agreed absent=C\n"
+}
+
+test "a read that fails during start-up is reported" {
+  for log in ["a", "b", "c"] { append(log, "") }
+  var watcher = new_watcher(from: 2)
+  watcher.play(1, :c)
+  watcher.play(2, none)
+  expect io.read_text("out/events.txt") == "C's log can't be read: the system reported an error\n"
+  expect io.read_text("out/verdicts.txt") == "2 agreed\n"
 }
