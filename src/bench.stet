@@ -5,7 +5,7 @@ part proofs/bench
 import ./align { Aligner, Row }
 import ./computer { Computer }
 import ./counter { Counter, passes_on }
-import ./events { Event, Notice, are_in_order, are_voted_on }
+import ./events { Event, Notice, are_from, are_in_order, are_voted_on }
 import ./pulse { Pulse, Timing }
 import ./record { Cycle, Record }
 import ./repeats { Recent }
@@ -28,6 +28,17 @@ pub type Bench {
 }
   claim every lane in @lanes {
     if lane.pulse.is_silent { lane.pulse.is_quiet(@now, @timing) }
+  }
+
+  claim every computer: Computer {
+    every entry in @aligner.waiting(computer) { entry.cycle >= @from }
+  }
+
+  // A start-up that's over never comes back, even if the count restarts.
+  claim every method except [lane] {
+    every at, lane in old @lanes {
+      if lane.has_begun { @lanes[at].has_begun }
+    }
   }
 
 // What's known about one computer.
@@ -62,6 +73,9 @@ pub fn Bench.new(
   read_ahead: Size = default_read_ahead,
   from: Cycle? = none,
 ) -> Bench {
+  claim result.from == (from else 0)
+  claim every lane in result.lanes { lane.has_begun == (from is none) }
+
   lane = Lane { pulse: Pulse.new(now), has_begun: from is none }
   Bench {
     standard,
@@ -103,6 +117,12 @@ spec fn Bench.is_unmoved(self, before: Bench) -> Bool {
   }
 }
 
+spec fn Bench.has_nothing_new(self, before: Bench) -> Bool {
+  identical(@aligner, before.aligner)
+    and identical(@standard, before.standard)
+    and every at, lane in @lanes { identical(lane.notices, before.lanes[at].notices) }
+}
+
 pub fn Bench.add_line(edit self, computer: Computer, line: [u8]) {
   // A line goes through its own computer's counter, and only what that passes on is lined up.
   claim before Counter.add(counter, entry) {
@@ -134,6 +154,12 @@ pub fn Bench.add_line(edit self, computer: Computer, line: [u8]) {
     not @lane(computer).pulse.is_quiet(@now, @timing)
   }
 
+  // A start-up goes on at least until a record of `from` or later. No line before that is lined up
+  // or reported, and none of its fields takes a rule.
+  spec is_skipped = (old self).is_starting_up(computer)
+    and not (record.parse(line) returns some(entry) and entry.cycle >= old @from)
+  claim if is_skipped { @is_starting_up(computer) and @has_nothing_new(old self) }
+
   parsed = record.parse(line) catch damage { return @leave_out(computer, :unreadable(damage)) }
   latest = parsed else return
   cycle = latest.cycle
@@ -141,6 +167,8 @@ pub fn Bench.add_line(edit self, computer: Computer, line: [u8]) {
   lined_up = @lane(computer).lined_up_early.take()
   findings = @lane(computer).counter.add(latest)
   for finding in take findings {
+    invariant if is_skipped { @is_starting_up(computer) and @has_nothing_new(old self) }
+
     match take finding {
       :in_step(entry) if entry.cycle < @from => @hear(computer, entry.cycle)
       :in_step(entry) => if entry.cycle != lined_up { @add_record(computer, entry) }
@@ -194,6 +222,8 @@ fn Bench.line_up_held(edit self, computer: Computer) {
 }
 
 fn Bench.add_record(edit self, computer: Computer, take entry: Record) {
+  proved require entry.cycle >= @from
+
   @lane(computer).has_begun = true
   (cycle, bytes) = (entry.cycle, weight(entry))
   if @aligner.add(computer, entry) {
@@ -288,6 +318,7 @@ spec fn records_of(found: [Event], computer: Computer) -> [Record] {
 pub fn Bench.advance(edit self) -> List<Event> {
   claim are_in_order(result, old @last_judged(), @last_judged())
   claim are_voted_on(result, @standard)
+  claim are_from(result, @from)
   claim (old self).waits_for_slow_logs(result)
   claim @loses_no_record(old self, result)
 
@@ -302,6 +333,7 @@ pub fn Bench.advance(edit self) -> List<Event> {
   loop {
     invariant are_in_order(found, old @last_judged(), @last_judged())
     invariant are_voted_on(found, @standard)
+    invariant are_from(found, @from)
     invariant (old self).waits_for_slow_logs(found) and @loses_no_record(old self, found)
     invariant every computer: Computer {
       @has_stopped(computer) == (old self).has_stopped(computer)

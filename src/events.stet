@@ -24,6 +24,13 @@ pub spec fn are_voted_on(events: [Event], standard: Standard) -> Bool {
   }
 }
 
+// No cycle before `from` is judged.
+pub spec fn are_from(events: [Event], from: Cycle) -> Bool {
+  every event in events {
+    if event is :judged(row, _) { row.cycle >= from }
+  }
+}
+
 pub spec fn is_after(cycle: Int, previous: Cycle?) -> Bool {
   if previous is some(before) { before < cycle } else { true }
 }

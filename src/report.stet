@@ -33,6 +33,7 @@ pub type Report {
   claim (@disputed > 0 or @totals.any(totals => totals.blamed > 0)) == @has_disagreement()
   claim @has_left_out == @totals.any(totals => totals.has_left_out())
   claim (@first is none) == (@last is none)
+  claim @first == @lines.first()?.first
   claim every computer: Computer {
     @totals[Int(computer)].judged <= @cycles_so_far()
       and (@totals[Int(computer)].judged == @cycles_so_far())
@@ -101,6 +102,12 @@ spec fn are_lines_for(lines: [VerdictLine], events: [Event]) -> Bool {
     }
 }
 
+// The first line is for a cycle that some computer logged.
+spec fn begin_with_a_row(lines: [VerdictLine], events: [Event]) -> Bool {
+  lines.is_empty()
+    or any event in events { event is :judged(row, _) and row.cycle == lines[0].first }
+}
+
 spec fn leave_a_line_out(events: [Event]) -> Bool {
   any event in events {
     event is :noticed(_, notice) and notice.is_about_a_line_left_out()
@@ -127,6 +134,7 @@ pub fn Report.add(edit self, take events: List<Event>, standard: Standard) -> Pa
   claim carries_on(result.verdicts, old @last, @last)
     and @last == last_judged(old events, old @last)
   claim are_lines_for(result.verdicts, old events)
+  claim if old @last is none { begin_with_a_row(result.verdicts, old events) }
   claim identical(@lines, old @lines + result.verdicts)
   claim @has_left_out == (old @has_left_out or leave_a_line_out(old events))
   claim @has_gaps_of(old self, old events, standard)
@@ -141,6 +149,7 @@ pub fn Report.add(edit self, take events: List<Event>, standard: Standard) -> Pa
     invariant carries_on(pages.verdicts, old @last, @last)
     invariant @last == last_judged((old events)[..at], old @last)
     invariant are_lines_for(pages.verdicts, (old events)[..at])
+    invariant if old @last is none { begin_with_a_row(pages.verdicts, old events) }
     invariant identical(@lines, old @lines + pages.verdicts)
     invariant @has_left_out == (old @has_left_out or leave_a_line_out((old events)[..at]))
     invariant @has_gaps_of(old self, (old events)[..at], standard)
@@ -175,6 +184,7 @@ fn Report.add_verdict(
   claim carries_on(pages.verdicts[before..], old @last, @last) and @last == row.cycle
   claim pages.verdicts[pages.verdicts.size - 1].is_about(row, verdict)
   claim every at in before..pages.verdicts.size - 1 { pages.verdicts[at].is_gap() }
+  claim if old @last is none { pages.verdicts.size == before + 1 }
   claim identical(@lines, old @lines + pages.verdicts[before..])
   claim @has_left_out == old @has_left_out
   claim identical(@recorder, old @recorder) and identical(pages.evidence, old pages.evidence)

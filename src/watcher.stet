@@ -41,6 +41,9 @@ type Watcher {
   claim identical(@results.lines, @report.lines) and @results.last_cycle() == @report.last
   claim if @report.last is some(cycle) { not events.is_after(cycle, @bench.last_judged()) }
 
+  // No cycle before `--from` gets a verdict, or counts in the summary.
+  claim every line in @report.lines { line.first >= @bench.from }
+
 // Follows the logs until a signal, unless the plan says `once`, and then judges what's left.
 pub fn run(plan: Plan, out: Path, signals: SignalQueue) -> Outcome {
   // There's only an outcome once every log has been read to its end, and the results are saved.
