@@ -316,9 +316,10 @@ fn play(
   flushes: [Flush],
   patience: Duration,
   read_ahead: Size,
+  from: Cycle? = none,
 ) -> List<Event> {
   timing = Timing { lag: 1s, patience }
-  var bench = Bench.new(bench_standard(), timing, Clock.monotonic(), read_ahead)
+  var bench = Bench.new(bench_standard(), timing, Clock.monotonic(), read_ahead, from)
   var found = List<Event>()
   for flush in flushes {
     bench.begin_turn(bench.now + 1s * flush.pause_seconds)
@@ -350,13 +351,15 @@ test "however the logs flush, each cycle gets its true verdict, once" (
   flushes: List<Flush>,
   is_patient: Bool,
   is_cramped: Bool,
+  startup_cycles: Few,
 ) {
   // A log's first record is all that says what the bench's count is.
   ticks = [Tick { a: :low, b: :low, c: :low }] + later_ticks
   var judged = List<Int>(), late = Set<(Int, Computer)>(), compared = Set<(Int, Computer)>()
   read_ahead = if is_cramped { 150 } else { default_read_ahead }
   logs = Computer.all.map(computer => log_of(ticks, computer))
-  for event in play(logs, flushes, if is_patient { forever } else { 5s }, read_ahead) {
+  from: Cycle? = each(none, some(first_cycle + startup_cycles))
+  for event in play(logs, flushes, if is_patient { forever } else { 5s }, read_ahead, from) {
     if event is :noticed(computer, :late(cycle)) { late.add((cycle, computer)) }
     :judged(row, verdict) = event else continue
     present = Computer.all.filter(computer => row.record(computer) is not none)
@@ -368,12 +371,13 @@ test "however the logs flush, each cycle gets its true verdict, once" (
   expect every at in 1..judged.size { judged[at - 1] < judged[at] }
 
   // Each true record was compared, or else was reported as late, which takes running out of time.
+  // One from before `from` was neither.
   expect not is_patient or late.is_empty()
   for at, tick in ticks {
     for computer in Computer.all {
       key = (first_cycle + at, computer)
       expect Int(compared.has(key)) + Int(late.has(key))
-        == Int(tenths(tick.act(computer)) is not none)
+        == Int(tenths(tick.act(computer)) is not none and first_cycle + at >= (from else 0))
     }
   }
 }
