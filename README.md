@@ -31,6 +31,7 @@ makes it judge what's left and sum up.
 | `--rules FILE` | how to compare the fields, as below |
 | `--tolerance FIELD=AMOUNT` | how far apart a measured field's values may be |
 | `--ignore FIELD` | a field that isn't compared, such as a timestamp |
+| `--from CYCLE` | where the test proper begins. Each log's start-up is skipped, as below |
 | `--context 5` | how many cycles to save on each side of a disagreement |
 | `--lag 1s` | report a log that keeps a cycle waiting this long |
 | `--patience 5s` | go on without a log that's silent this long. Set it above your slowest flush |
@@ -43,6 +44,18 @@ A record is one line: `@`, the bench's cycle number, and fields with spaces betw
 Names and values can't hold a space, `=`, `@` or `#`. The field `boot` is optional and isn't
 compared, and a change in it is a reboot. Blank lines and lines that begin with `#` are skipped, and
 so is a byte-order mark at the start of a file.
+
+## Skipping the start-up
+With `--from 100`, a log's start-up is all that comes before its first record of cycle 100 or later.
+Nothing in it is compared, reported or counted, its fields take no rule, and that first record is no
+reboot. After that the log is treated as usual, even if its count restarts below 100.
+
+The run begins at the earliest cycle from 100 on that any computer logged, and so do lags, silences
+and an incident's context. If there's none, the exit code is 3. A file that's rotated, cut back or
+unreadable is reported at any time.
+
+A count that restarts during start-up still has to rejoin the bench's. Until it does, its own
+"cycle 100" isn't the others', and is reported as off the bench's count.
 
 ## The rules
 A line of the `--rules` file has one of six forms, with spaces or tabs between its words:
@@ -135,6 +148,15 @@ repeats and copied lines.
   has failed.
 - Lining records up loses none that came in time, and leaves none waiting once the logs have ended.
 - Only tested: that each usable record that's read is lined up, and turning the verdicts into text.
+
+**No cycle before `--from` gets a verdict, or counts in the summary.**
+- No line that's sent to verdicts.txt is for an earlier cycle, and the summary's cycles begin with
+  the first of those lines.
+- No whole line before a log's first record of that cycle or later is lined up or reported, and none
+  of its fields takes a rule.
+- Once a start-up is over, it never comes back. Without `--from`, there's none.
+- Only tested: reading the option and passing it on, that a start-up does end and that its end is no
+  reboot, skipping its unfinished lines, and lags and silences.
 
 **A computer is blamed exactly when the other two agree and it differs from both.**
 - Any other difference gets `disputed`.
