@@ -154,7 +154,8 @@ repeats and copied lines.
   the first of those lines.
 - No whole line before a log's first record of that cycle or later is lined up or reported, and none
   of its fields takes a rule.
-- Once a start-up is over, it never comes back. Without `--from`, there's none.
+- Once a start-up is over, it never comes back. But a record that jumps ahead only ends it for good
+  when its number is believed. Without `--from`, there's no start-up.
 - Only tested: reading the option and passing it on, that a start-up does end and that its end is no
   reboot, skipping its unfinished lines, and lags and silences.
 
