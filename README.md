@@ -133,13 +133,14 @@ but looks whole, or for a wrong cycle number that looks right, as in the limits 
 **Only records of the same cycle are compared.** A "count" here is what's left of a log without its
 repeats and copied lines.
 - Records are only compared if they have the same cycle number.
-- Once a count has fallen, other than back from one corrupt number, none of its records is compared
-  until it jumps ahead, to beyond where the computer stopped.
-- Take a count that restarts from 0 and rises, losing fewer lines than it fell. However long it
-  runs, none of its records is compared. When it jumps to where the bench must be by then, and logs
-  again, that record is accepted.
-- In a steady count, one corrupt number is rejected, whatever it is, and the next two records are
-  accepted. But if the log pauses just there for `--patience`, that record may be compared first.
+- Once a count has fallen, none of its records is compared until it jumps to beyond where the
+  computer stopped. The exception is a fall straight after a jump, as in `100, 150, 111`. There 150
+  is taken to be corrupt and 111 may be compared, even if it was really 111 that was corrupt.
+- A count that restarts from 0 and rises is never compared, so long as it loses fewer lines than it
+  fell. It rejoins once it jumps to where the bench must be by then, and logs one more record.
+- Where a log has every cycle, one corrupt number is rejected, whatever it is, and the next two
+  records are accepted. It may be compared if it's next to a gap or a reboot, or if the log pauses
+  just after it for `--patience`.
 - Only tested: reading the number from a line, and when other kinds of restart rejoin.
 
 **Each cycle gets one verdict.**
@@ -152,10 +153,11 @@ repeats and copied lines.
 **No cycle before `--from` gets a verdict, or counts in the summary.**
 - No line that's sent to verdicts.txt is for an earlier cycle, and the summary's cycles begin with
   the first of those lines.
-- No whole line before a log's first record of that cycle or later is lined up or reported, and none
-  of its fields takes a rule.
-- Once a start-up is over, it never comes back. But a record that jumps ahead only ends it for good
-  when its number is believed. Without `--from`, there's no start-up.
+- No whole line before a log's first record of that cycle or later is compared or reported, and none
+  of its fields takes a rule. But a restart or a corrupt number among those lines can still get later
+  records left out, and so fail the run.
+- Once a log has had a record accepted from that cycle on, its start-up is over for good. Without
+  `--from`, there's no start-up.
 - Only tested: reading the option and passing it on, that a start-up does end and that its end is no
   reboot, skipping its unfinished lines, and lags and silences.
 
@@ -186,15 +188,19 @@ repeats and copied lines.
 nobody up, and that a failed read neither ends the watch nor loses the place in its log. Going on
 without a silent or unreadable log is only tested.
 
-**Lines that are sent or copied again change no verdict.**
+**A repeated record changes no verdict.**
 - A record is a repeat just when it has `boot` and matches one of its log's last 1,000, repeats
   aside. A repeat isn't lined up, doesn't move its computer's count, and is no sign of life.
-- Only tested: reporting repeats, and all that's said of copies, which are known by a 64-bit hash.
+- Only tested: reporting repeats, and that a copied log changes no verdict. Copies are known by a
+  64-bit hash.
 
 **A run passes just when all three agreed on every cycle,** there was at least one, and no line was
-reported as left out. It ends as a disagreement just when some verdict is one. It has neither result
-unless every log was read to its end and the results were synced. Only tested: that each line that's
-left out is reported, and the numbers of the exit codes.
+reported as left out.
+- It ends as a disagreement just when some verdict is one.
+- Either result needs the results to be synced, and every log to be read to its end. But that's only
+  proved for the files that were opened. A watch can still pass if the logs were rotated and their
+  new files couldn't be opened (bug 1 in REVIEWS.md).
+- Only tested: that each line that's left out is reported, and the numbers of the exit codes.
 
 Everything else is only tested, such as the notices, the rest of the summary, signals, and the limit
 on memory. It isn't proved that the program finishes, or that it never panics. Overflow, some
