@@ -814,3 +814,31 @@ test "a watch reports what happens to a file during start-up, but not to its lin
     expect process.wait_for_exit(1s) == 0
   })
 }
+
+// These ten cycles, with 500 fields that never change or else padded with zeros to 8 KB.
+fn ten_that_end_alike(first: Int, is_wide: Bool) -> Text {
+  short = records(first, first + 9)
+  if not is_wide { return short + "\0".repeat(8192 - short.size) }
+  short.replace("\n", List.filled_by(500, at => " ch{at.zero_pad(3)}=OK").join("") + "\n")
+}
+
+test "a log's new file is read, though it ends as the old one did" with scenarios {
+  (is_wide, is_replaced) = each((true, true), (false, true), (true, false))
+  start = ten_that_end_alike(100, is_wide)
+  with_logs(start, start, start, () => {
+    process = start_command("a b c --out out")
+    for first in 110..200 by 10 {
+      wait(300ms)
+      next = ten_that_end_alike(first, is_wide)
+      for log in ["a", "b", "c"] {
+        if is_replaced { remove_file(log) }
+        write_file(log, if log == "c" { next.replace("x=150", "x=999") } else { next })
+      }
+    }
+
+    process.signal(:term)
+    expect process.wait_for_exit(1s) == 1
+    expect verdicts().size == 100
+    expect verdicts().filter(line => not line.ends_with("agreed")) == ["150 odd=C fields=x"]
+  })
+}

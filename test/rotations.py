@@ -1,0 +1,80 @@
+#!/usr/bin/env python3
+"""Runs the built program on logs that are rotated many times."""
+import contextlib
+import os
+import signal
+import subprocess
+import time
+
+WIDE = "".join(f" ch{channel:03}=OK" for channel in range(500))
+
+
+def read(path):
+    return open(path).read() if os.path.exists(path) else ""
+
+
+def append(path, text):
+    with open(path, "a") as log:
+        log.write(text)
+
+
+def record(cycle, is_wrong, more=""):
+    return f"@{cycle} boot=1 v={cycle + is_wrong}{more}\n"
+
+
+def wait_until(condition):
+    deadline = time.monotonic() + 30
+    while not condition():
+        assert time.monotonic() < deadline, f"timed out: {read('out/events.txt')}"
+        time.sleep(0.001)
+
+
+def has_open(watcher, path):
+    assert watcher.poll() is None, "the watcher has stopped"
+    for entry in os.scandir(f"/proc/{watcher.pid}/fd"):
+        with contextlib.suppress(FileNotFoundError):
+            if os.path.samefile(entry.path, path):
+                return True
+    return False
+
+
+def rotate(watcher, path):
+    wait_until(lambda: has_open(watcher, path))  # A file that comes and goes unseen is lost.
+    os.rename(path, path + ".1")
+    append(path, "")
+
+
+@contextlib.contextmanager
+def watching(folder, patience):
+    """Watches three empty logs in a new folder, and expects the run to end as a disagreement."""
+    os.mkdir(folder)
+    os.chdir(folder)
+    for path in "abc":
+        append(path, "")
+    command = [os.environ["PROGRAM"], *"abc", "--out", "out", "--patience", patience]
+    watcher = subprocess.Popen(command, stdout=subprocess.DEVNULL)
+    try:
+        wait_until(lambda: os.path.exists("out/verdicts.txt"))
+        yield watcher
+        watcher.send_signal(signal.SIGTERM)
+        assert watcher.wait(60) == 1, read("out/events.txt")
+    finally:
+        watcher.kill()
+        os.chdir("..")
+
+
+def wide_logs_wait_for_a_slow_one():
+    cycles = range(1000, 5000)
+    with watching("slow", patience="10m") as watcher:
+        for cycle in cycles:
+            for path in "ac":
+                append(path, record(cycle, (path, cycle) == ("c", 4500), WIDE))
+                if cycle % 100 == 99:
+                    rotate(watcher, path)
+        append("b", "".join(record(cycle, False, WIDE) for cycle in cycles))
+    assert read("slow/out/verdicts.txt").splitlines() == [
+        "4500 odd=C fields=v" if cycle == 4500 else f"{cycle} agreed" for cycle in cycles
+    ]
+
+
+wide_logs_wait_for_a_slow_one()
