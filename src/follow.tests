@@ -331,3 +331,62 @@ test "each torn line that's taken back is reported, even with no whole line betw
 
   expect seen == "(stump) (stump) @4 "
 }
+
+// What all of a logger's files have in common. Any of it may be far longer than what differs.
+type Layout { header: Bulk, indent: Bulk, fields: Bulk, footer: Bulk, padding: Bulk }
+
+table Bulk | size: Size {
+  nothing  | 0
+  little   | 10
+  pages    | 5000
+  chunks   | 70_000
+}
+
+fn comments(bulk: Bulk) -> Text { "#{"-".repeat(999)}\n".repeat(bulk.size.ceil_div(1000)) }
+
+fn Layout.file_of(self, cycles: [Int]) -> Text {
+  (indent, fields) = (" ".repeat(@indent.size), "k".repeat(@fields.size))
+  records = cycles.map(cycle => "{indent}@{cycle} ok={fields}\n").join("")
+  comments(@header) + records + comments(@footer) + "\0".repeat(@padding.size)
+}
+
+// The cycles of the records that are new.
+fn Follower.new_cycles(edit self) -> List<Int> {
+  var cycles = List<Int>()
+  @look()
+  while @read(piece => if cycle_of(piece) is some(cycle) { cycles.push(cycle) }) {}
+  cycles
+}
+
+fn cycle_of(piece: Piece) -> Int? {
+  :line(line) = piece else return none
+  (try line.text().cut('@').1).cut(' ').0.to_int()
+}
+
+type Rotation = refilled | replaced | replaced_unread
+type Rotations = List<(Rotation, Bool)> where it.size <= 4
+
+test "however alike a log's files are, each one's records come out, once and in order" (
+  layout: Layout,
+  rotations: Rotations,
+) {
+  var follower = following(""), written = List<Int>(), seen = List<Int>()
+  for (rotation, is_longer) in rotations {
+    cycles = List.filled_by(1 + Int(is_longer), at => 100 + written.size + at)
+    append("log", layout.file_of(cycles))
+    written.append(cycles)
+    if rotation is :replaced_unread { follower.look() } else { seen.append(follower.new_cycles()) }
+    if rotation is not :refilled { io.remove("log") }
+    empty_out("log")
+  }
+
+  expect seen + follower.new_cycles() == written
+}
+
+test "a new file is read from its first record that differs, wherever that is" (layout: Layout) {
+  var cycles = [100, 101, 102], follower = following(layout.file_of(cycles))
+  changed = each(0..3)
+  cycles[changed] = 999
+  io.save("log", layout.file_of(cycles))
+  expect follower.new_cycles() == cycles[changed..]
+}
