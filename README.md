@@ -104,6 +104,8 @@ and 3 if nothing disagreed but some cycle lacked a record or some line was left 
   same from its top but for at most its last 1,000 lines. Otherwise it's read from the top, where
   old lines look like a restart.
 - So a restart isn't seen if it writes the very same lines, with the same `boot` or as a new log.
+- **A log that's rewritten in place between two reads** is taken for a copy if its latest record (up
+  to 64 KB of it) and the last 4 KB that were read are as they were. A new file is checked in full.
 - Agreement is between whole records, even where that blames a computer that's alone on no field.
 - The logs can't settle these, which may get a computer blamed or left out: a wrong count that never
   falls; a restart hidden by lost or sparse lines; a corrupt number that's first, last, just before
@@ -209,6 +211,7 @@ indexes, and that the clock never goes back are checked at run time, and a faile
 The tests compare whole benches with a model while logs flush at random times, rotate, copy and
 resend logs at random, fail reads, and cut the power as results are saved. test/live.py runs the
 built program beside three real writers, and test/loggers.py on a long log that's copied.
+test/rotations.py rotates logs that wait for a slow one.
 test/rules.py compares its summaries with a model in exact fractions, and times it with 300 rules.
 
 Three logs of a million cycles each, 410 MB in all, took 3 seconds and 13 MB of memory.

@@ -38,13 +38,17 @@ pub type Follower {
   // The size wouldn't do, since a file can be emptied and grow back between two reads.
   tail: List<u8> = [],
   unfinished: Int = 0,  // how many of those are a line that has yet to end
-  is_new_file: Bool = false,
+  // The tail may have nothing but padding, or fields that never change, so this is checked too.
+  latest_record: Landmark? = none,
   copies: Copies = Copies.new(),
 }
   claim 0 <= @unfinished <= @tail.size <= @at
   claim not @tail[@tail.size - @unfinished..].has('\n')
 
 type LogFile { file: io.File, identity: io.Stat }
+
+// A record from its cycle number on, up to a chunk of it, and where that is in the file.
+type Landmark { at: Int, bytes: List<u8> }
 
 pub fn Follower.new(path: Path) -> Follower { Follower { path } }
 
@@ -87,17 +91,22 @@ pub fn Follower.read(edit self, handle: fn(Piece)) -> Bool {
   is_superseded = @has_writer_moved_on()
   var bytes = List.filled(@tail.size + max(chunk_size, @unfinished), u8(0))
   size = @files[0].file.read_at(@at - @tail.size, edit bytes)
-  is_new_file = replace(edit @is_new_file, false)
-  if not bytes[..size].starts_with(@tail) {
+
+  // And this is asked after it, in case the file was refilled just before.
+  has_record = @still_has_latest_record()
+  if not has_record or not bytes[..size].starts_with(@tail) {
     @set_stump_aside(handle)
 
     // A logger may take back a line that a crash tore, and then the rest needn't be read again.
-    if not @tail.is_empty() and bytes[..size].starts_with(@tail) { return true }
+    if has_record and not @tail.is_empty() and bytes[..size].starts_with(@tail) { return true }
     @rewind()
-    if not is_new_file { handle(:truncated) }
+    handle(:truncated)
     return true
   }
 
+  is_copied = is_superseded
+    and size < bytes.size
+    and begin_alike(@files[0].file, @files[1].file, @at - @tail.size + size)
   @take_lines(bytes[..size], handle)
   if @copies.is_other_log() {
     @rewind()
@@ -107,17 +116,38 @@ pub fn Follower.read(edit self, handle: fn(Piece)) -> Bool {
   if size == bytes.size { return true }
   if not is_superseded { return false }
 
-  // The place is kept, in case the new file is a longer copy of the old one. If it isn't, the next
-  // read finds that the tail differs, and checks from the top whether it's a shorter one.
   _ = @files.pop_front()
-  @is_new_file = true
   handle(:rotated)
+
+  // The place is only kept in a copy of all that was read. A shorter copy is found from its top.
+  if not is_copied {
+    @set_stump_aside(handle)
+    @rewind()
+  }
+
   true
 }
 
 fn Follower.rewind(edit self) {
-  (@at, @tail, @unfinished) = (0, [], 0)
+  (@at, @tail, @unfinished, @latest_record) = (0, [], 0, none)
   @copies.rewind()
+}
+
+// A record that's within the tail is checked along with that, and needs no read of its own.
+fn Follower.still_has_latest_record(self) -> Bool {
+  record = @latest_record else return true
+  record.at >= @at - @tail.size
+    or @files[0].file.read_exact(record.at, record.bytes.size) == record.bytes
+}
+
+// Whether both files have at least `size` bytes, and those are the same.
+fn begin_alike(first: io.File, second: io.File, size: Int) -> Bool {
+  for at in 0..size by chunk_size {
+    chunk = first.read_exact(at, min(chunk_size, size - at)) else return false
+    if second.read_exact(at, chunk.size) != chunk { return false }
+  }
+
+  true
 }
 
 // A rotation may create the new file, with a header, well before the writer leaves the old one.
@@ -178,9 +208,27 @@ fn Follower.take_lines(edit self, bytes: [u8], handle: fn(Piece)) {
     start += length + 1
   }
 
+  finished = bytes[@tail.size - @unfinished..start]
+  if last_record(finished, @at - @unfinished) is some(record) { @latest_record = record }
   @at += bytes.size - @tail.size
   @unfinished = bytes.size - start
   @tail = copy bytes.last_items(finished_tail + @unfinished)
+}
+
+// Takes whole lines, and where they begin in their file.
+fn last_record(lines: [u8], at: Int) -> Landmark? {
+  var end = lines.size
+  while end > 0 {
+    start = (lines[..end].find_last('\n') else -1) + 1
+    line = lines[start..end].cut('#').0
+    if line.find('@') is some(indent) {
+      return Landmark { at: at + start + indent, bytes: line[indent..].first_items(chunk_size) }
+    }
+
+    end = start - 1
+  }
+
+  none
 }
 
 fn mark_size(top: [u8]) -> Size {
