@@ -793,10 +793,7 @@ test "a watch reports what happens to a file during start-up, but not to its lin
     remove_file("c")
     process = start_command("a b c --out out --from 100")
     wait(10s)
-    main_host().run_function(() => {
-      io.rename("a", "a.1") catch e { panic("{e}") }
-    })
-
+    rename_away("a")
     for log in ["a", "b", "c"] {
       write_file(log, records(98, 99))
       wait(1s)
@@ -823,7 +820,7 @@ fn ten_that_end_alike(first: Int, is_wide: Bool) -> Text {
 }
 
 test "a log's new file is read, though it ends as the old one did" with scenarios {
-  (is_wide, is_replaced) = each((true, true), (false, true), (true, false))
+  (is_wide, is_renamed) = each((true, true), (false, true), (true, false))
   start = ten_that_end_alike(100, is_wide)
   with_logs(start, start, start, () => {
     process = start_command("a b c --out out")
@@ -831,7 +828,7 @@ test "a log's new file is read, though it ends as the old one did" with scenario
       wait(300ms)
       next = ten_that_end_alike(first, is_wide)
       for log in ["a", "b", "c"] {
-        if is_replaced { remove_file(log) }
+        if is_renamed { rename_away(log) }
         write_file(log, if log == "c" { next.replace("x=150", "x=999") } else { next })
       }
     }
@@ -840,5 +837,35 @@ test "a log's new file is read, though it ends as the old one did" with scenario
     expect process.wait_for_exit(1s) == 1
     expect verdicts().size == 100
     expect verdicts().filter(line => not line.ends_with("agreed")) == ["150 odd=C fields=x"]
+  })
+}
+
+fn rename_away(name: Str) {
+  main_host().run_function(() => {
+    io.rename("./{name}", "./{name}.1") catch e { panic("{e}") }
+  })
+}
+
+fn make_folder(name: Str) {
+  main_host().run_function(() => {
+    io.make_folders("./{name}") catch e { panic("{e}") }
+  })
+}
+
+test "a watch whose logs' new files never opened is summed up, as an error" with scenarios {
+  log = records(0, 100)
+  with_logs(log, log, log, () => {
+    process = start_command("a b c --out out")
+    wait(1s)
+    for name in ["a", "b", "c"] {
+      rename_away(name)
+      make_folder(name)
+    }
+
+    wait(1s)
+    process.signal(:term)
+    expect process.wait_for_exit(1s) == 2 and process.stderr().starts_with("onevote: \"./a\": ")
+    expect process.stdout().contains("cycles: 101 (agreed 101,")
+    expect read_file("out/fields.txt") == ""
   })
 }
