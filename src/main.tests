@@ -869,3 +869,57 @@ test "a watch whose logs' new files never opened is summed up, as an error" with
     expect read_file("out/fields.txt") == ""
   })
 }
+
+// What a log's name leads to.
+table Target   | is_shut: Bool {
+  nothing      | false
+  empty_file   | false
+  broken_link  | false
+  folder       | true
+  private_file | true
+  looping_link | true
+}
+
+fn Target.put_at(self, computer: Computer) {
+  paths: [Path; 3] = ["a", "b", "c"]
+  path = paths[Int(computer)]
+  io.remove(path)
+  match self {
+    :nothing => {}
+    :empty_file => io.save(path, "")
+    :broken_link => file_details.make_symlink("nowhere", path)
+    :folder => io.make_folders(path)
+    :private_file => {
+      io.save("private", "")
+      file_details.chmod("private", 0)
+      io.rename("private", path)
+    }
+    :looping_link => file_details.make_symlink(path, path)
+  }
+}
+
+type Targets = List<(Computer, Target, Bool)> where it.size <= 6
+
+test "a watch is an error just when it ends with a log that's there but can't be opened" (
+  changes: Targets,
+) with scenarios {
+  with_logs(steady, steady, steady, () => {
+    process = start_command("a b c --out out")
+    wait(1s)
+    var is_shut = [false; 3]
+    for (computer, target, is_given_time) in changes {
+      main_host().run_function(() => {
+        target.put_at(computer) catch e { panic("{e}") }
+      })
+
+      is_shut[Int(computer)] = target.is_shut
+      if is_given_time { wait(300ms) }
+    }
+
+    process.signal(:term)
+    shut = Computer.all.first_where(computer => is_shut[Int(computer)])
+    expect process.wait_for_exit(1s) == if shut is none { 0 } else { 2 }
+    expect process.stdout().contains(three_agreed)
+    if shut is some(computer) { expect process.stderr().contains("\"./{computer.name}\"") }
+  })
+}

@@ -110,6 +110,11 @@ fn Watcher.watch(edit self, alarm: Alarm, signals: SignalQueue) {
     after Watcher.look(_, _) returned _ { check_distinct returned _ }
   }
 
+  // A file that was there before the signal isn't missed.
+  claim if succeeds {
+    after SignalQueue.next(_, _) returned some(_) { Watcher.look.calls.size == 3 }
+  }
+
   loop {
     for computer in Computer.all { @look(computer) }
     check_distinct(@followers)
@@ -121,6 +126,8 @@ fn Watcher.watch(edit self, alarm: Alarm, signals: SignalQueue) {
 
 // A rotation may leave a log missing or closed to us for a moment, so this never gives up.
 fn Watcher.look(edit self, computer: Computer) {
+  claim @has_unopened_file(computer) == any Follower.look failed e { e.reason is not :missing }
+
   edit follower = @followers[Int(computer)]
   var trouble: FsError? = none
   follower.look() catch e {
@@ -130,6 +137,10 @@ fn Watcher.look(edit self, computer: Computer) {
   if replace(edit @troubles[Int(computer)], trouble) != trouble and trouble is some(reason) {
     @bench.notice(computer, :cannot_open("{reason}"))
   }
+}
+
+spec fn Watcher.has_unopened_file(self, computer: Computer) -> Bool {
+  @troubles[Int(computer)] is some(reason) and reason is not :missing
 }
 
 // Reads a chunk of each log, and writes whatever that settles.
@@ -165,6 +176,9 @@ fn Watcher.read(edit self, computer: Computer, is_finishing: Bool) {
   claim before Bench.end_log(_, ended) {
     is_finishing and ended == computer and last Follower.read returned false
   }
+
+  // Nor has a log been read to its end while its name leads to something that couldn't be opened.
+  claim before Bench.end_log(_, _) { not (old self).has_unopened_file(computer) }
 
   claim before Bench.abandon_log(_, ended) {
     is_finishing and ended == computer and Follower.read failed
