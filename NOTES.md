@@ -27,6 +27,7 @@
 10. Each field's counts match the verdicts, and its widest gap is never understated.
 11. No cycle before `--from` gets a verdict, or counts in the summary.
 12. Without `--from`, no log has a start-up, so nothing is skipped as one.
+13. A run never passes while a log's new file was skipped or couldn't be opened.
 
 ## Other rules
 - A `--tolerance` is absolute. A rule's may also be a percentage of the larger magnitude, or go the
@@ -91,6 +92,9 @@
   growing, and is tried again from the same place, even if it has been rotated since.
 - If a read fails after Ctrl-C or under `--once`, the rest is judged without that log and summed up,
   and the exit code is 2. If the last record that was read had jumped ahead, it isn't believed.
+- If a watch ends while a log's name leads to something that can't be opened, its earlier files are
+  read, and then that's reported and treated as a failed read. A broken link is only a missing log.
+  Standard error names the first log that failed.
 - A log is read at most 8 MB ahead of the slowest, and the rest waits on the disk.
 - A line takes some three times its length in memory until it ends. Of a log's last 1,000 records,
   those that have `boot` stay in memory.

@@ -23,7 +23,8 @@ Build it with `stet release -o out/onevote`, and try it on the sample logs:
 
 Without `--once` it follows the logs as they grow, and as they're renamed, removed or emptied. It
 waits for one that doesn't exist yet, and keeps trying one that can't be read. Ctrl-C or SIGTERM
-makes it judge what's left and sum up.
+makes it judge what's left and sum up. It's an error if a log's name then leads to something that
+can't be opened.
 
 | Option | |
 |-|-|
@@ -199,10 +200,10 @@ without a silent or unreadable log is only tested.
 **A run passes just when all three agreed on every cycle,** there was at least one, and no line was
 reported as left out.
 - It ends as a disagreement just when some verdict is one.
-- Either result needs the results to be synced, and every log to be read to its end. But that's only
-  proved for the files that were opened. A watch can still pass if the logs were rotated and their
-  new files couldn't be opened (bug 1 in REVIEWS.md).
-- Only tested: that each line that's left out is reported, and the numbers of the exit codes.
+- Either result needs the results to be synced, and every log to be read to its end. A log hasn't
+  been if its name led to something that couldn't be opened, when it was last looked up.
+- Only tested: that a log's new file is read and isn't taken for a copy, that each line that's left
+  out is reported, and the numbers of the exit codes.
 
 Everything else is only tested, such as the notices, the rest of the summary, signals, and the limit
 on memory. It isn't proved that the program finishes, or that it never panics. Overflow, some

@@ -54,7 +54,9 @@ pub fn Follower.new(path: Path) -> Follower { Follower { path } }
 
 // Opens the file that has the log's name now, unless it's open already.
 pub fn Follower.look(edit self) {
-  if io.stat(@path) is some(found) and @holds(found) { return }
+  // This only saves opening it again. If it fails, the opening shows whether anything is wrong.
+  named = io.stat(@path) catch _ { none }
+  if named is some(found) and @holds(found) { return }
   file = file_details.open_regular_file(@path)
   identity = file.stat()
   if not @holds(identity) { @files.push_back(LogFile { file, identity }) }

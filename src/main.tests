@@ -920,6 +920,8 @@ test "a watch is an error just when it ends with a log that's there but can't be
     shut = Computer.all.first_where(computer => is_shut[Int(computer)])
     expect process.wait_for_exit(1s) == if shut is none { 0 } else { 2 }
     expect process.stdout().contains(three_agreed)
-    if shut is some(computer) { expect process.stderr().contains("\"./{computer.name}\"") }
+    if shut is some(computer) {
+      expect process.stderr().replace("./", "").starts_with("onevote: \"{computer.name}\": ")
+    }
   })
 }

@@ -1,7 +1,6 @@
 // The loop that carries lines from the logs to the bench, and its events to the results.
 import io
 import sockets { SignalQueue }
-import system { FsError }
 import ./alarm { Alarm }
 import ./bench { Bench }
 import ./computer { Computer }
@@ -34,7 +33,7 @@ type Watcher {
   bench: Bench,
   report: Report,
   results: Results,
-  troubles: [FsError?; 3] = [none, none, none],        // why each log couldn't be opened last time
+  troubles: [io.Error?; 3] = [none, none, none],       // why each log couldn't be opened last time
   read_failures: [io.Error?; 3] = [none, none, none],  // and why it couldn't be read
 }
   // The bench, the report and verdicts.txt have all reached the same cycle.
@@ -116,9 +115,12 @@ fn Watcher.watch(edit self, alarm: Alarm, signals: SignalQueue) {
   }
 
   loop {
+    invariant SignalQueue.next never returned some(_)
+
+    is_over = signals.next(wait: 0s) is not none or @results.has_lost_stdout()
     for computer in Computer.all { @look(computer) }
     check_distinct(@followers)
-    if signals.next(wait: 0s) is not none or @results.has_lost_stdout() { return }
+    if is_over { return }
     @take_turn(is_finishing: false)
     if not Computer.all.any(computer => @bench.wants_lines(computer)) { alarm.wait() }
   }
@@ -129,18 +131,18 @@ fn Watcher.look(edit self, computer: Computer) {
   claim @has_unopened_file(computer) == any Follower.look failed e { e.reason is not :missing }
 
   edit follower = @followers[Int(computer)]
-  var trouble: FsError? = none
+  var trouble: io.Error? = none
   follower.look() catch e {
-    if e.reason is not :missing or not follower.has_opened() { trouble = e.reason }
+    if e.reason is not :missing or not follower.has_opened() { trouble = e }
   }
 
-  if replace(edit @troubles[Int(computer)], trouble) != trouble and trouble is some(reason) {
-    @bench.notice(computer, :cannot_open("{reason}"))
+  if replace(edit @troubles[Int(computer)], trouble) != trouble and trouble is some(e) {
+    @bench.notice(computer, :cannot_open("{e.reason}"))
   }
 }
 
 spec fn Watcher.has_unopened_file(self, computer: Computer) -> Bool {
-  @troubles[Int(computer)] is some(reason) and reason is not :missing
+  @troubles[Int(computer)] is some(e) and e.reason is not :missing
 }
 
 // Reads a chunk of each log, and writes whatever that settles.
@@ -181,21 +183,31 @@ fn Watcher.read(edit self, computer: Computer, is_finishing: Bool) {
   claim before Bench.end_log(_, _) { not (old self).has_unopened_file(computer) }
 
   claim before Bench.abandon_log(_, ended) {
-    is_finishing and ended == computer and Follower.read failed
+    is_finishing
+      and ended == computer
+      and (Follower.read failed
+        or (last Follower.read returned false and (old self).has_unopened_file(computer)))
   }
 
   // A failure doesn't end the turn, and is remembered until a read works.
-  claim succeeds and (@read_failures[Int(computer)] is none) == (Follower.read never failed)
+  claim succeeds
+  claim (@read_failures[Int(computer)] is none)
+    == (Follower.read never failed and Bench.abandon_log never called)
 
   edit follower = @followers[Int(computer)]
   was_readable = @read_failures[Int(computer)].take() is none
-  has_more = follower.read(piece => deliver(edit @bench, computer, piece)) catch e {
+  {
+    has_more = follower.read(piece => deliver(edit @bench, computer, piece))
+    if has_more { return }
+
+    // The rest of the log may be in a file that never opened.
+    if is_finishing and @troubles[Int(computer)] is some(e) and e.reason is not :missing { fail e }
+  } catch e {
     if was_readable { @bench.notice(computer, :cannot_read("{e.reason}")) }
     @read_failures[Int(computer)] = e
     return if is_finishing { @bench.abandon_log(computer) } else { @bench.reach_end(computer) }
   }
 
-  if has_more { return }
   if not is_finishing { return @bench.reach_end(computer) }
   follower.drop_stump(piece => deliver(edit @bench, computer, piece))
   @bench.end_log(computer)

@@ -103,3 +103,15 @@ test "a read that fails during start-up is reported" {
   expect io.read_text("out/events.txt") == "C's log can't be read: the system reported an error\n"
   expect io.read_text("out/verdicts.txt") == "2 agreed\n"
 }
+
+test "a log whose new file never opened is read as far as it can be, like one whose read failed" {
+  for log in ["a", "b"] { append(log, "@1 x=1\n@2 x=2\n@3 x=3\n") }
+  append("c", "#{"-".repeat(100_000)}\n@1 x=1\n@3 x=2\n")
+  var watcher = new_watcher()
+  io.rename("c", "c.1")
+  io.make_folders("c")
+  watcher.look(:c)
+  while not watcher.bench.have_all_logs_ended() { watcher.take_turn(is_finishing: true) }
+  expect io.read_text("out/verdicts.txt") == "1 agreed\n2 agreed absent=C\n3 agreed absent=C\n"
+  expect io.read_text("out/events.txt").count("C's log can't be read: it's a folder\n") == 1
+}
