@@ -925,3 +925,67 @@ test "a watch is an error just when it ends with a log that's there but can't be
     }
   })
 }
+
+test "a corrupt number that has no boot is left out, and a later wrong value is found"
+    with scenarios {
+  c = "{records(0, 100)}@181 x=101\n{records(102, 200).replace("x=150", "x=157")}"
+  stdout = """
+    C's record of cycle 181 is out of sequence, and left out
+    C dropped out at cycle 101
+    C rejoined at cycle 102, having missed 1
+    cycle 150: C is the odd one out (x), see incident-00000150.txt
+    incident-00000150.txt has 1 disagreement, up to cycle 150
+    field x: differed 1 (C odd 1), first at cycle 150, widest gap 7 at cycle 150
+    cycles: 201 (agreed 200, odd one out 1, disputed 0, unchecked 0)
+    A: nothing to report
+    B: nothing to report
+    C: odd one out 1, absent 1, records out of sequence 1
+
+    """
+  with_logs(records(0, 200), records(0, 200), c, () => {
+    expect replay() == CommandResult { exit_code: 1, stdout }
+  })
+}
+
+test "a corrupt number is left out if the next record has the first boot, or none" with scenarios {
+  start = each(
+    "@100 x=100\n@105 x=101\n@102 boot=1 x=102\n",
+    "@100 boot=1 x=100\n@105 boot=1 x=101\n@102 x=102\n",
+  )
+  expect_replay(start + records(103, 106, boot: ""), 3, [
+    "C's record of cycle 105 is out of sequence, and left out",
+    "C dropped out at cycle 101",
+    "C rejoined at cycle 102, having missed 1",
+    seven_agreed,
+    "C: absent 1, records out of sequence 1",
+  ])
+}
+
+test "a stray line with just a number costs no cycle" with scenarios {
+  expect_replay("{records(100, 102)}@80001234\n{records(103, 106)}", 3, [
+    "C's record of cycle 80001234 is out of sequence, and left out",
+    seven_agreed,
+    "C: records out of sequence 1",
+  ])
+}
+
+test "a jump that has no boot is believed if a real reboot follows it" with scenarios {
+  c = "{records(0, 1)}@6 x=6\n@2 boot=2 x=9\n@3 boot=2 x=10\n{records(14, 16, "boot=2 ")}"
+  stdout = """
+    C dropped out at cycle 2
+    C rejoined at cycle 6, having missed 4
+    C rebooted (boot 2)
+    C restarted its count at 2
+    C is off the bench's count, so its records are left out
+    C dropped out at cycle 7
+    C rejoined at cycle 14, having missed 7
+    cycles: 17 (agreed 17, odd one out 0, disputed 0, unchecked 0)
+    A: nothing to report
+    B: nothing to report
+    C: absent 11, reboots 1, count restarts 1, records off the bench's count 2
+
+    """
+  with_logs(records(0, 16), records(0, 16), c, () => {
+    expect replay() == CommandResult { exit_code: 3, stdout }
+  })
+}
