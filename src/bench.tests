@@ -414,6 +414,21 @@ test "however the logs flush, a corrupt number doesn't cost the records after it
   expect every cycle in 4..=12 { compared.has(cycle) or late.has(cycle) }
 }
 
+test "whichever records have a boot, a corrupt number blames nobody, and hides no wrong value" (
+  has_boot: [Bool; 6],
+  corrupt: Few,
+) {
+  at = each(1..=3)
+  whole = List.filled_by(6, cycle => "@{cycle} x={cycle}").join(";")
+  c = List.filled_by(6, cycle => {
+    number = if cycle == at { corrupt } else { cycle }
+    "@{number} x={if cycle == 5 { 9 } else { cycle }}{" boot=1".repeat(Int(has_boot[cycle]))}"
+  })
+
+  expect replay([whole, whole, c.join(";")]).filter(line => not line.starts_with("C"))
+    == ["0 agreed", "1 agreed", "2 agreed", "3 agreed", "4 agreed", "5 odd C"]
+}
+
 // One of C's records, after a pause. `resends` says how far back each line is that's sent after it.
 type Delivery { pause_seconds: Few, cycle: Few, boot: Bool, is_wrong: Bool, resends: List<Few> }
 

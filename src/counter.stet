@@ -63,6 +63,9 @@ pub fn Counter.add(edit self, take entry: Record) -> List<Finding> {
   // Nothing else can become the held record, and so be passed on later.
   claim @held is none or identical(@held, some(old entry))
 
+  // A record that has no boot is from the log's latest.
+  claim @boot == ((old entry).boot else old @boot)
+
   // A count that falls is off the bench's. Only the release of a held record ends that.
   claim if old @held is none
       and (old @position).latest() is some(latest)

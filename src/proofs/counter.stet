@@ -47,7 +47,8 @@ pub fn survives_a_reboot(
 }
 
 // One record has a corrupt number, which may be any number at all. It's never passed on, and the
-// records after it are, so it costs only its own cycle.
+// records after it are, so it costs only its own cycle. Any of the records may have a boot, so long
+// as the computer doesn't reboot just after the corrupt one.
 pub fn survives_a_corrupt_number(
   take counter: Counter,
   before: Cycle,
@@ -56,7 +57,11 @@ pub fn survives_a_corrupt_number(
   after: Record,
 ) -> Bool {
   proved require counter.position == :in_step(before) and counter.held is none
-  proved require corrupt.cycle != before + 1 and corrupt.boot == next.boot
+  proved require corrupt.cycle != before + 1
+  proved require if next.boot is some(boot) and (corrupt.boot else counter.boot) is some(earlier) {
+    boot == earlier
+  }
+
   proved require next.cycle == before + 2 and after.cycle == before + 3
   claim result
 
