@@ -28,6 +28,8 @@
 11. No cycle before `--from` gets a verdict, or counts in the summary.
 12. Without `--from`, no log has a start-up, so nothing is skipped as one.
 13. A run never passes while a log's new file was skipped or couldn't be opened.
+14. Where a log has every cycle, one corrupt number blames nobody, whichever records have `boot`,
+    within README.md's limits.
 
 ## Other rules
 - A `--tolerance` is absolute. A rule's may also be a percentage of the larger magnitude, or go the
@@ -54,6 +56,8 @@
 - A record that jumps ahead waits for the next one. If the count then goes on as before, the number
   was corrupt and the record is left out. Two such records in a row are believed, and the way back
   then looks like a restart.
+- A reboot between the two confirms the jump. There a missing `boot` means the log's latest one, and
+  a log's first `boot` is no change.
 - If no record follows it for `--patience`, it's compared once another log gets to its cycle. Should
   its number then prove corrupt, that verdict stands, but the computer stays in step.
 - If a log gives a cycle twice in a row, the first record counts. But in `100, 102, 102` the first

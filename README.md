@@ -109,8 +109,8 @@ and 3 if nothing disagreed but some cycle lacked a record or some line was left 
   to 64 KB of it) and the last 4 KB that were read are as they were. A new file is checked in full.
 - Agreement is between whole records, even where that blames a computer that's alone on no field.
 - The logs can't settle these, which may get a computer blamed or left out: a wrong count that never
-  falls; a restart hidden by lost or sparse lines; a corrupt number that's first, last, just before
-  a reboot or within a restarted count; and a torn line that looks whole.
+  falls; a restart hidden by lost or sparse lines; a corrupt number that's first, last, next to a
+  gap, just before a reboot or within a restarted count; and a torn line that looks whole.
 - The bench mustn't wait for a rebooting computer, and no count may tick faster than the bench's.
 - Preallocated logs need `--once`, and rotations that pass unseen show as absent cycles.
 - Output that nobody reads makes the watcher wait, and so does a read that hangs.
@@ -141,9 +141,9 @@ repeats and copied lines.
   is taken to be corrupt and 111 may be compared, even if it was really 111 that was corrupt.
 - A count that restarts from 0 and rises is never compared, so long as it loses fewer lines than it
   fell. It rejoins once it jumps to where the bench must be by then, and logs one more record.
-- Where a log has every cycle, one corrupt number is rejected, whatever it is, and the next two
-  records are accepted. It may be compared if it's next to a gap or a reboot, or if the log pauses
-  just after it for `--patience`.
+- Where a log has every cycle, one corrupt number is rejected, whatever it is and whichever records
+  have `boot`, and the next two records are accepted. It may be compared if it's first, last, next to
+  a gap or just before a reboot, or if the log pauses just after it for `--patience`.
 - Only tested: reading the number from a line, and when other kinds of restart rejoin.
 
 **Each cycle gets one verdict.**

@@ -14,6 +14,7 @@ pub type Counter {
   pub readonly held: Record? = none,
 }
   claim if @held is some(suspect) { @position.allows_jump_to(suspect.cycle) }
+  claim if @held is some(suspect) and suspect.boot is not none { suspect.boot == @boot }
 
 type Position = unknown | in_step(Cycle) | out_of_step(OwnCount)
 
@@ -78,9 +79,9 @@ pub fn Counter.add(edit self, take entry: Record) -> List<Finding> {
   }
 
   // A held record is only dropped if the next one, from the same boot, lands in the gap before it
-  // or leaves it just one cycle. Any other fall from it is a restart.
+  // or leaves it just one cycle. Any other fall from it is a restart. A first boot is no change.
   claim if old @held is some(suspect) and (old @position).latest() is some(latest) {
-    if (old entry).boot == suspect.boot
+    if (old @boot is none or @boot == old @boot)
         and (latest < (old entry).cycle < suspect.cycle or (old entry).cycle == latest + 2) {
       result.has(:noticed(:misnumbered(suspect.cycle)))
         and not passes_on(result, suspect)
@@ -144,7 +145,8 @@ fn Counter.release(edit self) -> Record? {
 // Returns true if the count went on as if the suspect had never jumped, as in 100, 4197, 102, or
 // in 100, 102, 102.
 fn Counter.is_contradicted(self, suspect: Record, next: Record) -> Bool {
-  next.boot == suspect.boot
+  is_reboot = @boot is some(latest) and next.boot is some(boot) and boot != latest
+  not is_reboot
     and @position.latest() is some(before)
     and (before < next.cycle < suspect.cycle or next.cycle - before == 2)
 }
