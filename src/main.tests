@@ -989,3 +989,48 @@ test "a jump that has no boot is believed if a real reboot follows it" with scen
     expect replay() == CommandResult { exit_code: 3, stdout }
   })
 }
+
+fn reset_during_startup() -> Text { records(0, 3) + records(0, 12, "boot=2 ") }
+
+test "a reset of the whole bench during start-up is explained" with scenarios {
+  stdout = """
+    A restarted its count during start-up, and hasn't rejoined
+    A is off the bench's count, so its records are left out
+    B restarted its count during start-up, and hasn't rejoined
+    B is off the bench's count, so its records are left out
+    C restarted its count during start-up, and hasn't rejoined
+    C is off the bench's count, so its records are left out
+    cycles: 0 (agreed 0, odd one out 0, disputed 0, unchecked 0)
+    A: records off the bench's count 3
+    B: records off the bench's count 3
+    C: records off the bench's count 3
+
+    """
+  log = reset_during_startup()
+  with_logs(log, log, log, () => {
+    expect replay("--from 10") == CommandResult { exit_code: 3, stdout }
+  })
+}
+
+test "one computer's restart during start-up is explained" with scenarios {
+  stdout = """
+    C restarted its count during start-up, and hasn't rejoined
+    C is off the bench's count, so its records are left out
+    C has no record of the first cycle, 10
+    cycles: 3 (agreed 3, odd one out 0, disputed 0, unchecked 0)
+    A: nothing to report
+    B: nothing to report
+    C: absent 3, records off the bench's count 3
+
+    """
+  with_logs(records(0, 12), records(0, 12), reset_during_startup(), () => {
+    expect replay("--from 10") == CommandResult { exit_code: 3, stdout }
+  })
+}
+
+test "nothing is said of a restart during start-up that rejoins in time" with scenarios {
+  c = records(0, 3) + records(0, 1, "boot=2 ") + records(10, 12, "boot=2 ")
+  with_logs(records(0, 12), records(0, 12), c, () => {
+    expect replay("--from 10") == CommandResult { stdout: three_agreed + nothing_to_report }
+  })
+}
