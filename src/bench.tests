@@ -534,6 +534,16 @@ test "a count that restarted during start-up isn't compared just because it gets
   ]
 }
 
+test "whatever a log holds, one restart is told just before it's first off the bench's count" (
+  cycles: List<Few>,
+  from: Few,
+) {
+  story = replay(["", "", cycles.map(cycle => "@{cycle}").join(";")], from: from)
+  first = story.find_where(line => line.starts_with("C is off the bench's count"))
+  expect story.find_where(line => line.starts_with("C restarted")) == first.map(at => at - 1)
+  expect not story[(first else 0)..].any(line => line.contains("during start-up"))
+}
+
 test "a log that ends during its start-up is like an empty one" {
   expect replay_from_5(each("@3;@4", "@1;@4", "@3;@0", "noise")) == replay_from_5("")
 }
