@@ -1,15 +1,7 @@
 # Notes
 
 ## Open questions
-- **Is a count that restarted during start-up believed once it reaches `--from`?** Only if it has
-  rejoined the bench's, since its own "cycle 100" isn't the others' (rule 2). The restart isn't
-  reported, but its records from CYCLE on are, as off the bench's count. That holds even if all three
-  restarted, as it does without `--from`.
-- **Does a corrupt number end a start-up, as in `50, 4197, 52` with `--from 100`?** No, that's no
-  record of cycle 4197 (rule 2), so it's skipped too. A line that's left out between it and the next
-  record is reported, since it isn't known to be corrupt until then.
-- **What's said of a log that ends during its start-up, while another goes on?** That it `ends before`
-  the first cycle, as an empty log does.
+None.
 
 ## Rules that must always hold
 1. A log that's merely slow to flush is never accused of a wrong value.
@@ -71,6 +63,10 @@
 - A log has caught up once it has gone for `--patience` without lagging.
 - A computer's line of the summary ends with `lags N` and `silences N`, which are how often each was
   printed. A zero is omitted, and neither changes the exit code.
+- A corrupt number doesn't end a start-up, as in `50, 4197, 52` with `--from 100`. A line that's left
+  out between it and the next record is reported, since it isn't known to be corrupt until then.
+- A log that ends during its start-up, while another goes on, `ends before` the first cycle.
+- A restart during start-up isn't counted in the summary, even if it's reported.
 - A start-up's records are among a log's last 1,000. One that's sent again after the start-up is
   reported as a repeat, and is no restart (rule 7).
 - Until the first verdict, a log is waited for while its start-up keeps giving records on the bench's

@@ -56,7 +56,8 @@ and an incident's context. If there's none, the exit code is 3. A file that's ro
 unreadable is reported at any time.
 
 A count that restarts during start-up still has to rejoin the bench's. Until it does, its own
-"cycle 100" isn't the others', and is reported as off the bench's count.
+"cycle 100" isn't the others', and is reported as off the bench's count, after one line that says
+`C restarted its count during start-up, and hasn't rejoined`.
 
 ## The rules
 A line of the `--rules` file has one of six forms, with spaces or tabs between its words:
@@ -111,6 +112,8 @@ and 3 if nothing disagreed but some cycle lacked a record or some line was left 
 - The logs can't settle these, which may get a computer blamed or left out: a wrong count that never
   falls; a restart hidden by lost or sparse lines; a corrupt number that's first, last, next to a
   gap, just before a reboot or within a restarted count; and a torn line that looks whole.
+- **A reset of the whole bench during start-up loses the run.** The logs can't tell it from three
+  separate reboots, so all three are off the bench's count, and the exit code is 3.
 - The bench mustn't wait for a rebooting computer, and no count may tick faster than the bench's.
 - Preallocated logs need `--once`, and rotations that pass unseen show as absent cycles.
 - Output that nobody reads makes the watcher wait, and so does a read that hangs.

@@ -199,7 +199,11 @@ fn Bench.is_starting_up(self, computer: Computer) -> Bool {
 // Reports what the counter found, unless it's part of the start-up. It tells of a reboot before the
 // record that shows it, so the record that ends a start-up is no reboot.
 fn Bench.notice_count(edit self, computer: Computer, take notice: Notice) {
-  if notice is :out_of_step(cycle) and cycle >= @from { @lane(computer).has_begun = true }
+  if notice is :out_of_step(cycle) and cycle >= @from and not @lane(computer).has_begun {
+    @lane(computer).has_begun = true
+    @notice(computer, :restarted_early)
+  }
+
   if @lane(computer).has_begun { @notice(computer, notice) }
 }
 

@@ -527,6 +527,7 @@ test "a start-up's line that's sent again later is a repeat, and no restart" {
 
 test "a count that restarted during start-up isn't compared just because it gets far enough" {
   expect replay_from_5("@3;@0;@1;@2;@3;@4;@5 x=9") == [
+    "C restarted its count during start-up, and hasn't rejoined",
     "C is off the bench's count, so its records are left out",
     "C has no record of the first cycle, 5",
     "5 agreed",

@@ -51,6 +51,7 @@ pub type Notice =
   | truncated
   | rebooted(boot: Text)
   | count_restarted(Cycle)
+  | restarted_early  // during start-up, so it isn't counted
   // Each of these is about a line that's left out of the comparison.
   | unreadable(Damage)
   | out_of_step(Cycle)
@@ -78,6 +79,7 @@ pub table Notice.sentence(self, label: Str) -> Text {
   :truncated               | _ => "{label}'s log was cut back, and is being read from the top"
   :rebooted(boot)          | _ => "{label} rebooted (boot {boot})"
   :count_restarted(cycle)  | _ => "{label} restarted its count at {cycle}"
+  :restarted_early         | _ => "{label} restarted its count during start-up, and hasn't rejoined"
   :out_of_step(_)          | _ => "{label} is off the bench's count, so its records are left out"
   :misnumbered(cycle)      | _ => "{label}'s record of cycle {cycle} is out of sequence, and left out"
   :repeated(cycle)         | _ => "{label} logged cycle {cycle} again, and the repeat is left out"
