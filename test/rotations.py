@@ -2,6 +2,7 @@
 """Runs the built program on logs that are rotated many times."""
 import contextlib
 import os
+import resource
 import signal
 import subprocess
 import time
@@ -77,4 +78,23 @@ def wide_logs_wait_for_a_slow_one():
     ]
 
 
+def dead_computer_is_rotated():
+    with watching("dead", patience="200ms") as watcher:
+        append("c", record(0, False))
+        for cycle in range(1101):
+            for path in "ab":
+                append(path, record(cycle, (path, cycle) == ("b", 1050)))
+            rotate(watcher, "c")
+        wait_until(lambda: "\n1100 " in read("out/verdicts.txt"))
+        for path in "cab":
+            append(path, record(1101, False) + record(1102, False))
+    verdicts = read("dead/out/verdicts.txt").splitlines()
+    assert verdicts[1050] == "1050 disputed fields=v absent=C", verdicts[1050]
+    events = read("dead/out/events.txt")
+    assert "C rejoined at cycle 1101" in events and "cycles: 1103 (agreed 1102," in events, events
+    assert events.count("C's log was rotated") == 1101
+
+
+resource.setrlimit(resource.RLIMIT_NOFILE, (1024, 1024))
 wide_logs_wait_for_a_slow_one()
+dead_computer_is_rotated()
