@@ -390,3 +390,32 @@ test "a new file is read from its first record that differs, wherever that is" (
   io.save("log", layout.file_of(cycles))
   expect follower.new_cycles() == cycles[changed..]
 }
+
+// A rotation while the computer is dead. A log isn't read while it's far ahead of the others.
+type IdleRotation { is_removed: Bool, header: Filler?, is_read: Bool }
+type IdleRotations = List<IdleRotation> where 1 <= it.size <= 3
+
+fn Follower.rotate_idly(edit self, pattern: IdleRotations, times: Int) {
+  for at in 0..times {
+    rotation = pattern[at % pattern.size]
+    if rotation.is_removed { io.remove("log") } else { io.rename("log", "log.1") }
+    append("log", rotation.header?.line else "")
+    if rotation.is_read { expect @news() == "" } else { @look() }
+  }
+}
+
+test "however a dead computer's log is rotated, open files don't pile up, and it can come back" (
+  pattern: IdleRotations,
+  does_reopen: Bool,
+) {
+  var follower = following("@0\n"), writer = io.open_to_write("log")
+  follower.rotate_idly(pattern, 40)
+  open_files = Fs.open_count()
+  follower.rotate_idly(pattern, 10)
+  expect Fs.open_count() == open_files
+
+  if does_reopen { writer = io.open_to_write("log") }
+  writer.add("@1\n")
+  news = follower.news()
+  expect news.ends_with("@1 ") and news.count("(rotated)") == if does_reopen { 50 } else { 0 }
+}
