@@ -1,7 +1,10 @@
 # Notes
 
 ## Open questions
-None.
+- **How long is an empty file that was rotated away waited for?** Until 32 newer ones have been seen.
+  They can't all stay open (rule 15), and nothing shows which one a writer still holds. Records that
+  first reach it after that show as absent cycles. But if that befell the same last cycles of all
+  three logs, the run could pass without them, despite rule 13.
 
 ## Rules that must always hold
 1. A log that's merely slow to flush is never accused of a wrong value.
@@ -22,6 +25,7 @@ None.
 13. A run never passes while a log's new file was skipped or couldn't be opened.
 14. Where a log has every cycle, one corrupt number blames nobody, whichever records have `boot`,
     within README.md's limits.
+15. A dead computer's rotations never stop the other two from being compared.
 
 ## Other rules
 - A `--tolerance` is absolute. A rule's may also be a percentage of the larger magnitude, or go the

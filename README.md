@@ -116,6 +116,8 @@ and 3 if nothing disagreed but some cycle lacked a record or some line was left 
   separate reboots, so all three are off the bench's count, and the exit code is 3.
 - The bench mustn't wait for a rebooting computer, and no count may tick faster than the bench's.
 - Preallocated logs need `--once`, and rotations that pass unseen show as absent cycles.
+- A new file that still has only comments and blank lines after 32 more rotations is closed, and
+  what's written to it later is missed. The last file that had records is kept, however old.
 - Output that nobody reads makes the watcher wait, and so does a read that hangs.
 - Lines may be any length, so long ones take more memory. So does each field that has ever differed.
 - Each new field name is tried against the rules in turn. With new names in every cycle, hundreds of
@@ -192,7 +194,7 @@ repeats and copied lines.
 
 **The other two go on when a computer drops out.** It's proved that a log that has ended holds
 nobody up, and that a failed read neither ends the watch nor loses the place in its log. Going on
-without a silent or unreadable log is only tested.
+without a silent or unreadable log is only tested, as is outlasting a dead computer's rotations.
 
 **A repeated record changes no verdict.**
 - A record is a repeat just when it has `boot` and matches one of its log's last 1,000, repeats
@@ -215,7 +217,7 @@ indexes, and that the clock never goes back are checked at run time, and a faile
 The tests compare whole benches with a model while logs flush at random times, rotate, copy and
 resend logs at random, fail reads, and cut the power as results are saved. test/live.py runs the
 built program beside three real writers, and test/loggers.py on a long log that's copied.
-test/rotations.py rotates logs that wait for a slow one.
+test/rotations.py rotates logs that wait for a slow one, and a dead computer's 1,100 times.
 test/rules.py compares its summaries with a model in exact fractions, and times it with 300 rules.
 
 Three logs of a million cycles each, 410 MB in all, took 3 seconds and 13 MB of memory.

@@ -11,6 +11,9 @@ const finished_tail = 4096  // how much of the tail comes before the unfinished 
 const zero_bytes = ascii_set("\0")
 const byte_order_mark = "\u{feff}"
 
+// A writer may be slow to flush to a new file, so one isn't given up until this many have followed.
+const idle_rotations = 32
+
 // One line of a log, with the newline that shows that its writer finished it.
 pub type Line { bytes: [u8] }
   claim @bytes.size > 0 and @bytes.find('\n') == @bytes.size - 1
@@ -45,7 +48,11 @@ pub type Follower {
   claim 0 <= @unfinished <= @tail.size <= @at
   claim not @tail[@tail.size - @unfinished..].has('\n')
 
-type LogFile { file: io.File, identity: io.Stat }
+type LogFile {
+  file: io.File,
+  identity: io.Stat,
+  rotations: Int = 1,  // how many there were since the file before it that's still open
+}
 
 // A record from its cycle number on, up to a chunk of it, and where that is in the file.
 type Landmark { at: Int, bytes: List<u8> }
@@ -59,7 +66,22 @@ pub fn Follower.look(edit self) {
   if named is some(found) and @holds(found) { return }
   file = file_details.open_regular_file(@path)
   identity = file.stat()
-  if not @holds(identity) { @files.push_back(LogFile { file, identity }) }
+  if @holds(identity) { return }
+  @files.push_back(LogFile { file, identity })
+  @close_idle_file()
+}
+
+// A dead computer's log may be rotated for ever, and its empty files would use up those that can be
+// open. The oldest is always kept, as that's where its writer was last seen.
+fn Follower.close_idle_file(edit self) {
+  at = @files.size - 1 - idle_rotations
+  if at < 1 { return }
+
+  // One that can't be read may have records. `read` reports the failure when it gets there.
+  is_needed = has_more_than_comments(@files[at].file) catch _ { true }
+  if is_needed { return }
+  closed = @files.remove(at)
+  @files[at].rotations += closed.rotations
 }
 
 pub fn Follower.has_opened(self) -> Bool { not @files.is_empty() }
@@ -119,7 +141,7 @@ pub fn Follower.read(edit self, handle: fn(Piece)) -> Bool {
   if not is_superseded { return false }
 
   _ = @files.pop_front()
-  handle(:rotated)
+  for _ in 0..@files[0].rotations { handle(:rotated) }
 
   // The place is only kept in a copy of all that was read. A shorter copy is found from its top.
   if not is_copied {

@@ -419,3 +419,15 @@ test "however a dead computer's log is rotated, open files don't pile up, and it
   news = follower.news()
   expect news.ends_with("@1 ") and news.count("(rotated)") == if does_reopen { 50 } else { 0 }
 }
+
+test "a file that has a record is read, however many rotations follow before its turn" {
+  var follower = following("@0\n")
+  unread: IdleRotations = [IdleRotation { is_removed: true, header: none, is_read: false }]
+  follower.rotate_idly(unread, 1)
+  writer = io.open_to_write("log")
+  follower.rotate_idly(unread, each(0, 31))
+  writer.add("@1\n")
+  follower.rotate_idly(unread, 40)
+  append("log", "@2\n")
+  expect follower.new_cycles() == [1, 2]
+}
