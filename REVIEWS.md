@@ -1,5 +1,7 @@
 # Reviews
 
+Bugs 1, 4, 5 and 6 below are fixed, and bug 2 is now a limit in README.md. The owner has left the rest.
+
 ## 2027-01-08, at 1eeaad6
 I ran the built program against a model of my own, with a random `--from`: 2,000 finished benches
 with dropouts, reboots, torn and resent lines and lone corrupt numbers, and 60 live ones whose logs
