@@ -117,7 +117,10 @@ and 3 if nothing disagreed but some cycle lacked a record or some line was left 
 - The bench mustn't wait for a rebooting computer, and no count may tick faster than the bench's.
 - Preallocated logs need `--once`, and rotations that pass unseen show as absent cycles.
 - A new file that still has only comments and blank lines after 32 more rotations is closed, and
-  what's written to it later is missed. The last file that had records is kept, however old.
+  what's written to it later is missed. If that befalls the same last cycles of all three logs, the
+  run can pass without them. The last file that had records is kept, however old.
+- A record that comes after its cycle's verdict is counted as late, and is never compared.
+- A log is read at most 8 MB ahead of the slowest, and the rest waits on the disk.
 - Output that nobody reads makes the watcher wait, and so does a read that hangs.
 - Lines may be any length, so long ones take more memory. So does each field that has ever differed.
 - Each new field name is tried against the rules in turn. With new names in every cycle, hundreds of
@@ -222,4 +225,4 @@ test/rules.py compares its summaries with a model in exact fractions, and times 
 
 Three logs of a million cycles each, 410 MB in all, took 3 seconds and 13 MB of memory.
 
-NOTES.md has the open questions, and the finer rules.
+NOTES.md has the rules that must always hold, and the finer ones.
