@@ -9,17 +9,72 @@ import server/scenarios {
 }
 import ./computer { Computer }
 
+const steady = "@1 x=10\n@2 x=20\n@3 x=30\n"
+
+// The cycles from `first` to `last`, each with its own number for a value.
+fn records(first: Int, last: Int, boot: Str = "boot=1 ") -> Text {
+  List.filled_by(last - first + 1, at => "@{first + at} {boot}x={first + at}\n").join("")
+}
+
+// A log that's too long for one read.
+fn thirty_long_records() -> Text {
+  records(1, 30, boot: "").replace("\n", " note={"-".repeat(5000)}\n")
+}
+
 fn with_logs(a: Str, b: Str, c: Str, scene: fn()) {
   scenarios.run(main, autostart: false, files: [("a", a), ("b", b), ("c", c)], scene)
 }
 
+// Lets a scene use the simulated machine's files.
+fn on_machine(action: fn() fails io.Error) {
+  main_host().run_function(() => {
+    action() catch e { panic("{e}") }
+  })
+}
+
+fn rename_away(name: Str) { on_machine(() => io.rename("./{name}", "./{name}.1")) }
+
 fn replay(options: Str = "") -> CommandResult { run_command("a b c --once --out out {options}") }
+
+fn replay_by(rules_file: Str, options: Str = "") -> CommandResult {
+  write_file("rules.txt", rules_file)
+  replay("--rules rules.txt {options}")
+}
 
 fn verdicts() -> List<Text> {
   (read_file("out/verdicts.txt") else "").lines().map(line => "{line}")
 }
 
-const steady = "@1 x=10\n@2 x=20\n@3 x=30\n"
+// The summary's line for a run in which every cycle agreed.
+fn all_agreed(cycles: Int) -> Text {
+  "cycles: {cycles} (agreed {cycles}, odd one out 0, disputed 0, unchecked 0)"
+}
+
+// The output of a run that has nothing to say of A or B. The last of `lines` is C's summary.
+fn output_about_c(lines: [Str]) -> Text {
+  last = lines.size - 1
+  "{lines[..last].join("\n")}\nA: nothing to report\nB: nothing to report\n{lines[last]}\n"
+}
+
+// The summary of a run that has nothing to say of any computer.
+fn clean_summary(cycles: Int) -> Text {
+  output_about_c([all_agreed(cycles), "C: nothing to report"])
+}
+
+// Replays this log of C's beside two healthy ones of cycles 100 to 106.
+fn expect_replay(c: Str, exit_code: Int, printed: [Str]) {
+  with_logs(records(100, 106), records(100, 106), c, () => {
+    expect replay() == CommandResult { exit_code, stdout: output_about_c(printed) }
+  })
+}
+
+fn expect_refusal(arguments: Str, message: Str) {
+  expect run_command(arguments) == CommandResult { exit_code: 2, stderr: "onevote: {message}\n" }
+}
+
+fn expect_no_results_folder() {
+  on_machine(() => { expect not io.exists("out") })
+}
 
 test "three logs that agree pass" with scenarios {
   with_logs(steady, steady, "# version 4.2\r\n{steady.replace("\n", "\r\n")}", () => {
@@ -80,23 +135,20 @@ test "a reboot that loses no cycle is reported, and the run still passes" with s
   })
 }
 
-// A log of the cycles from 1 to `last`.
-fn long_log(last: Int) -> Text { List.filled_by(last, at => "@{at + 1} x=0\n").join("") }
-
 test "an incident has just as many cycles on each side as were asked for" with scenarios {
   (options, context) = each(("", 5), ("--context 0", 0), ("--context 6", 6), ("--context 150", 150))
-  log = long_log(400)
-  with_logs(log, log, log.replace("@200 x=0", "@200 x=1"), () => {
+  log = records(1, 400, boot: "")
+  with_logs(log, log, log.replace("x=200", "x=0"), () => {
     expect replay(options).exit_code == 1
     evidence = read_file("out/incident-00000200.txt") else ""
     expect evidence.lines().filter(line => line.starts_with("  A")).map(line => copy line)
-      == List.filled_by(2 * context + 1, at => "  A  @{200 - context + at} x=0")
+      == records(200 - context, 200 + context, boot: "").lines().map(line => "  A  {line}")
   })
 }
 
 test "logs that take several reads are compared to the end" with scenarios {
-  log = long_log(30).replace("\n", " note={"-".repeat(5000)}\n")
-  with_logs(log, log.replace("@30 x=0", "@30 x=1"), log, () => {
+  log = thirty_long_records()
+  with_logs(log, log.replace("x=30", "x=0"), log, () => {
     expect replay().exit_code == 1
     expect verdicts().size == 30 and verdicts().last() == "30 odd=B fields=x"
   })
@@ -104,10 +156,6 @@ test "logs that take several reads are compared to the end" with scenarios {
 
 test "empty logs don't pass" with scenarios {
   with_logs("", "", "", () => { expect replay().exit_code == 3 })
-}
-
-fn expect_refusal(arguments: Str, message: Str) {
-  expect run_command(arguments) == CommandResult { exit_code: 2, stderr: "onevote: {message}\n" }
 }
 
 test "mistakes in the command are refused before anything is written" with scenarios {
@@ -208,10 +256,7 @@ test "a watch stops if two logs become one file, before they can outvote the thi
     process = start_command("a b c --out out")
     wait(1s)
     remove_file(replaced)
-    main_host().run_function(() => {
-      file_details.make_hard_link("./{kept}", "./{replaced}") catch e { panic("{e}") }
-    })
-
+    on_machine(() => file_details.make_hard_link("./{kept}", "./{replaced}"))
     write_file(kept, "{steady}@4 x=99\n")
     write_file("c", "{steady}@4 x=40\n")
     expect process.wait_for_exit(1s) == 2
@@ -223,7 +268,7 @@ test "a watch stops if two logs become one file, before they can outvote the thi
 test "a run that's stopped before the end of its logs doesn't pass" with scenarios {
   // The first signal only ends a watch, so that takes two.
   (options, signals) = each(("--once", 1), ("", 2))
-  log = long_log(30).replace("\n", " note={"-".repeat(5000)}\n")
+  log = thirty_long_records()
   with_logs(log, log, log, () => {
     set_disk_fault(:stalled("c"), checks_next_run: false)
     process = start_command("a b c --out out {options}")
@@ -283,24 +328,6 @@ test "of two runs that start at once, only one gets the folder" with scenarios {
   })
 }
 
-// The cycles from `first` to `last`, each with its own number for a value.
-fn records(first: Int, last: Int, boot: Str = "boot=1 ") -> Text {
-  List.filled_by(last - first + 1, at => "@{first + at} {boot}x={first + at}\n").join("")
-}
-
-// Replays this log of C's beside two healthy ones of cycles 100 to 106. `printed` is all of the
-// output but the lines that say that there's nothing to report of A and B.
-fn expect_replay(c: Str, exit_code: Int, printed: [Str]) {
-  with_logs(records(100, 106), records(100, 106), c, () => {
-    last = printed.size - 1
-    healthy = "A: nothing to report\nB: nothing to report"
-    stdout = "{printed[..last].join("\n")}\n{healthy}\n{printed[last]}\n"
-    expect replay() == CommandResult { exit_code, stdout }
-  })
-}
-
-const seven_agreed = "cycles: 7 (agreed 7, odd one out 0, disputed 0, unchecked 0)"
-
 test "a wrong value is found after lines are sent again" with scenarios {
   expect_replay(records(100, 103) + records(102, 106).replace("x=105", "x=0"), 1, [
     "C logged cycle 102 again, and the repeat is left out",
@@ -315,7 +342,7 @@ test "a wrong value is found after lines are sent again" with scenarios {
 test "the lines that are sent again needn't be the latest" with scenarios {
   expect_replay(records(100, 104) + records(101, 102) + records(105, 106), 3, [
     "C logged cycle 101 again, and the repeat is left out",
-    seven_agreed,
+    all_agreed(7),
     "C: records out of sequence 2",
   ])
 }
@@ -327,7 +354,7 @@ test "a line that's sent again from before a reboot isn't another reboot" with s
     "C dropped out at cycle 102",
     "C rejoined at cycle 103, having missed 1",
     "C logged cycle 101 again, and the repeat is left out",
-    seven_agreed,
+    all_agreed(7),
     "C: absent 1, reboots 1, records out of sequence 3",
   ])
 }
@@ -336,7 +363,7 @@ test "a log that ends with repeats ends on the bench's count" with scenarios {
   expect_replay(records(100, 103) + records(102, 103), 3, [
     "C logged cycle 102 again, and the repeat is left out",
     "C's log ends before cycle 104",
-    seven_agreed,
+    all_agreed(7),
     "C: absent 3, records out of sequence 2",
   ])
 }
@@ -349,7 +376,7 @@ test "any other fall is a restart, and a log that ends off the count has dropped
     "C restarted its count at 102",
     "C is off the bench's count, so its records are left out",
     "C dropped out at cycle 104",
-    seven_agreed,
+    all_agreed(7),
     "C: absent 3, count restarts 1, records off the bench's count 5",
   ])
 }
@@ -367,7 +394,7 @@ test "the summary has a log's lags, and the run still passes" with scenarios {
 }
 
 test "a byte-order mark doesn't cost a log its first line" with scenarios {
-  expect_replay("\u{feff}{records(100, 106)}", 0, [seven_agreed, "C: nothing to report"])
+  expect_replay("\u{feff}{records(100, 106)}", 0, [all_agreed(7), "C: nothing to report"])
 }
 
 test "a watch goes on after a read has failed" with scenarios {
@@ -453,13 +480,6 @@ test "a copy is waited for however long it takes, unless it stalls" with scenari
   })
 }
 
-fn replay_by(rules_file: Str, options: Str = "") -> CommandResult {
-  write_file("rules.txt", rules_file)
-  replay("--rules rules.txt {options}")
-}
-
-const nothing_to_report = "A: nothing to report\nB: nothing to report\nC: nothing to report\n"
-
 test "healthy computers pass by each form of rule" with scenarios {
   a = """
     @100 t_us=1 imu1_ok=1 imu1=1.000 thrust=100 alt=0 heading=359.99
@@ -481,8 +501,7 @@ test "healthy computers pass by each form of rule" with scenarios {
     "thrust within 2%\r\nalt within 0.5 or 0.01%\r\nheading within 0.05 wrap 360",
   ]
   with_logs(a, b, c, () => {
-    stdout = "cycles: 2 (agreed 2, odd one out 0, disputed 0, unchecked 0)\n{nothing_to_report}"
-    expect replay_by(file.join("")) == CommandResult { stdout }
+    expect replay_by(file.join("")) == CommandResult { stdout: clean_summary(2) }
   })
 }
 
@@ -510,9 +529,7 @@ test "rules that are bad or can't be read are refused before the folder is made"
     expect_refusal(command, "bad rule at line 2: its pattern has a rule already")
     write_file("rules.txt", "# angles\n\nheading within 1% wrap 360\nx within -1\n")
     expect_refusal(command, "bad rule at line 3: {rules.Mistake.bad_form.reason}")
-    main_host().run_function(() => {
-      expect not (io.exists("out") catch e { panic("{e}") })
-    })
+    expect_no_results_folder()
   })
 }
 
@@ -530,9 +547,8 @@ test "the rules are read once, at the start" with scenarios {
 
 test "a rule that no field took is named, and the run still passes" with scenarios {
   with_logs("@100 x=1\n", "@100 x=1\n", "@100 x=1\n", () => {
-    cycles = "cycles: 1 (agreed 1, odd one out 0, disputed 0, unchecked 0)"
     expect replay_by("x exact\ny* within 1\n")
-      == CommandResult { stdout: "unused rule at line 2: y*\n{cycles}\n{nothing_to_report}" }
+      == CommandResult { stdout: "unused rule at line 2: y*\n{clean_summary(1)}" }
   })
 }
 
@@ -684,13 +700,12 @@ test "only two numbers that disagree have a gap" with scenarios {
 }
 
 const banner = "FSW 4.2 starting\n"
-const three_agreed = "cycles: 3 (agreed 3, odd one out 0, disputed 0, unchecked 0)\n"
 
 test "a start-up's banners, wrong values and reboots are skipped" with scenarios {
   b = "{banner}@96 boot=1 x=0\n@97 boot=1 x=50\n{records(98, 102)}"
   c = banner + records(95, 96) + banner + records(99, 102, "boot=2 ")
   with_logs(banner + records(94, 102), b, c, () => {
-    expect replay("--from 100") == CommandResult { stdout: three_agreed + nothing_to_report }
+    expect replay("--from 100") == CommandResult { stdout: clean_summary(3) }
     expect verdicts() == ["100 agreed", "101 agreed", "102 agreed"]
   })
 }
@@ -734,7 +749,7 @@ test "a computer that lacks the first cycle joins, though it logged during start
 test "a run begins at a cycle that was logged, and a start-up's fields take no rule"
     with scenarios {
   log = records(96, 97).replace("\n", " selftest=1\n") + records(103, 105)
-  stdout = "unused rule at line 1: selftest\n{three_agreed}{nothing_to_report}"
+  stdout = "unused rule at line 1: selftest\n{clean_summary(3)}"
   with_logs(log, log, log, () => {
     expect replay_by("selftest ignore\nx within 1\n", "--from 100") == CommandResult { stdout }
     expect verdicts() == ["103 agreed", "104 agreed", "105 agreed"]
@@ -763,7 +778,7 @@ test "a count that restarts below --from after its start-up is reported" with sc
 test "--from 0 skips a banner, which is reported without it" with scenarios {
   log = banner + records(0, 2)
   with_logs(log, log, log, () => {
-    expect replay("--from 0") == CommandResult { stdout: three_agreed + nothing_to_report }
+    expect replay("--from 0") == CommandResult { stdout: clean_summary(3) }
     whole = run_command("a b c --once --out whole")
     expect whole.exit_code == 3 and whole.stdout.ends_with("C: unreadable lines 1\n")
   })
@@ -772,9 +787,8 @@ test "--from 0 skips a banner, which is reported without it" with scenarios {
 test "logs that never reach --from are summed up as empty ones" with scenarios {
   log = records(97, 99)
   c = banner + records(97, 98) + each("", "@100 boot=1 x=1")
-  stdout = "cycles: 0 (agreed 0, odd one out 0, disputed 0, unchecked 0)\n{nothing_to_report}"
   with_logs(log, log.replace("x=98", "x=0"), c, () => {
-    expect replay("--from 100") == CommandResult { exit_code: 3, stdout }
+    expect replay("--from 100") == CommandResult { exit_code: 3, stdout: clean_summary(0) }
   })
 }
 
@@ -782,9 +796,7 @@ test "a --from that's no cycle is refused before the folder is made" with scenar
   with_logs(records(0, 2), records(0, 2), records(0, 2), () => {
     result = replay("--from {each("1.5", "-1", "1e3", "ten", "", "9223372036854775808")}")
     expect result.exit_code == 2 and result.stdout == "" and result.stderr.contains("--from")
-    main_host().run_function(() => {
-      expect not (io.exists("out") catch e { panic("{e}") })
-    })
+    expect_no_results_folder()
   })
 }
 
@@ -840,18 +852,6 @@ test "a log's new file is read, though it ends as the old one did" with scenario
   })
 }
 
-fn rename_away(name: Str) {
-  main_host().run_function(() => {
-    io.rename("./{name}", "./{name}.1") catch e { panic("{e}") }
-  })
-}
-
-fn make_folder(name: Str) {
-  main_host().run_function(() => {
-    io.make_folders("./{name}") catch e { panic("{e}") }
-  })
-}
-
 test "a watch whose logs' new files never opened is summed up, as an error" with scenarios {
   log = records(0, 100)
   with_logs(log, log, log, () => {
@@ -859,7 +859,7 @@ test "a watch whose logs' new files never opened is summed up, as an error" with
     wait(1s)
     for name in ["a", "b", "c"] {
       rename_away(name)
-      make_folder(name)
+      on_machine(() => io.make_folders("./{name}"))
     }
 
     wait(1s)
@@ -908,10 +908,7 @@ test "a watch is an error just when it ends with a log that's there but can't be
     wait(1s)
     var is_shut = [false; 3]
     for (computer, target, is_given_time) in changes {
-      main_host().run_function(() => {
-        target.put_at(computer) catch e { panic("{e}") }
-      })
-
+      on_machine(() => target.put_at(computer))
       is_shut[Int(computer)] = target.is_shut
       if is_given_time { wait(300ms) }
     }
@@ -919,7 +916,7 @@ test "a watch is an error just when it ends with a log that's there but can't be
     process.signal(:term)
     shut = Computer.all.first_where(computer => is_shut[Int(computer)])
     expect process.wait_for_exit(1s) == if shut is none { 0 } else { 2 }
-    expect process.stdout().contains(three_agreed)
+    expect process.stdout().contains("{all_agreed(3)}\n")
     if shut is some(computer) {
       expect process.stderr().replace("./", "").starts_with("onevote: \"{computer.name}\": ")
     }
@@ -956,7 +953,7 @@ test "a corrupt number is left out if the next record has the first boot, or non
     "C's record of cycle 105 is out of sequence, and left out",
     "C dropped out at cycle 101",
     "C rejoined at cycle 102, having missed 1",
-    seven_agreed,
+    all_agreed(7),
     "C: absent 1, records out of sequence 1",
   ])
 }
@@ -964,7 +961,7 @@ test "a corrupt number is left out if the next record has the first boot, or non
 test "a stray line with just a number costs no cycle" with scenarios {
   expect_replay("{records(100, 102)}@80001234\n{records(103, 106)}", 3, [
     "C's record of cycle 80001234 is out of sequence, and left out",
-    seven_agreed,
+    all_agreed(7),
     "C: records out of sequence 1",
   ])
 }
@@ -1031,6 +1028,6 @@ test "one computer's restart during start-up is explained" with scenarios {
 test "nothing is said of a restart during start-up that rejoins in time" with scenarios {
   c = records(0, 3) + records(0, 1, "boot=2 ") + records(10, 12, "boot=2 ")
   with_logs(records(0, 12), records(0, 12), c, () => {
-    expect replay("--from 10") == CommandResult { stdout: three_agreed + nothing_to_report }
+    expect replay("--from 10") == CommandResult { stdout: clean_summary(3) }
   })
 }
