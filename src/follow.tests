@@ -6,13 +6,18 @@ fn append(path: Path, text: Str) { io.open_to_write(path).add(text) }
 
 fn empty_out(path: Path) { io.open_to_write(path).resize(0) }
 
-// All that's new, with a space after each piece.
-fn Follower.news(edit self) -> Text {
-  @look() catch io.Error { reason: :missing, .. } {}
-  var seen = ""
-  while @read(piece => seen.add("{describe(piece)} ")) {}
+// Looks the log up and reads all that's new. Returns the pieces that are wanted, as text.
+fn Follower.read_all(edit self, is_wanted: fn(Piece) -> Bool) -> List<Text> {
+  @look() catch io.Error { reason: :missing, .. } { expect not io.exists("log") }
+  var seen = List<Text>()
+  while @read(piece => if is_wanted(piece) { seen.push(describe(piece)) }) {}
   seen
 }
+
+fn Follower.new_lines(edit self) -> List<Text> { @read_all(piece => piece is :line(_)) }
+
+// All that's new, with a space after each piece.
+fn Follower.news(edit self) -> Text { @read_all(_ => true).map(piece => "{piece} ").join("") }
 
 table describe(piece: Piece) -> Text {
   :line(line) => line.text().utf8_lossy()
@@ -122,10 +127,7 @@ test "however a log is flushed and rotated, each whole record comes out once" (s
         written += size
       }
       :look => follower.look()
-      :read => {
-        follower.look()
-        while follower.read(piece => if piece is :line(_) { seen.push(describe(piece)) }) {}
-      }
+      :read => seen.append(follower.new_lines())
       :rename | :remove => {
         follower.look()
         if step is :rename { io.rename("log", "log.1") } else { io.remove("log") }
@@ -159,8 +161,7 @@ fn Follower.lines_from(edit self, text: Str, piece_size: Few) -> List<Text> {
   var lines = List<Text>()
   for bytes in text.bytes.chunks(piece_size) {
     io.open_to_write("log").add(bytes)
-    @look()
-    while @read(piece => if piece is :line(_) { lines.push(describe(piece)) }) {}
+    lines.append(@new_lines())
   }
 
   lines
@@ -276,8 +277,7 @@ test "however a log is copied or loses its last lines, each line comes out once,
 
 // Reads the log. Each whole line that it has now is owed, unless it already was.
 fn Follower.collect(edit self, edit seen: List<Text>, edit owed: List<Text>) {
-  @look()
-  while @read(piece => if piece is :line(_) | :stump { seen.push(describe(piece)) }) {}
+  seen.append(@read_all(piece => piece is :line(_) | :stump))
   for line in whole_records(io.read("log").utf8_lossy().trim_prefix(mark)) {
     owed.push_unique(line)
   }
@@ -352,15 +352,7 @@ fn Layout.file_of(self, cycles: [Int]) -> Text {
 
 // The cycles of the records that are new.
 fn Follower.new_cycles(edit self) -> List<Int> {
-  var cycles = List<Int>()
-  @look()
-  while @read(piece => if cycle_of(piece) is some(cycle) { cycles.push(cycle) }) {}
-  cycles
-}
-
-fn cycle_of(piece: Piece) -> Int? {
-  :line(line) = piece else return none
-  (try line.text().cut('@').1).cut(' ').0.to_int()
+  @new_lines().filter_map(line => (try line.cut('@').1).cut(' ').0.to_int())
 }
 
 type Rotation = refilled | replaced | replaced_unread
