@@ -218,9 +218,9 @@ on memory. It isn't proved that the program finishes, or that it never panics. O
 indexes, and that the clock never goes back are checked at run time, and a failed check stops the run.
 
 The tests compare whole benches with a model while logs flush at random times, rotate, copy and
-resend logs at random, fail reads, and cut the power as results are saved. test/live.py runs the
-built program beside three real writers, and test/loggers.py on a long log that's copied.
-test/rotations.py rotates logs that wait for a slow one, and a dead computer's 1,100 times.
+resend logs at random, fail reads, and cut the power as results are saved. test/three_live_writers.py runs the
+built program beside three real writers, and test/long_log_copied.py on a long log that's copied.
+test/many_rotations.py rotates logs that wait for a slow one, and a dead computer's 1,100 times.
 test/rules.py compares its summaries with a model in exact fractions, and times it with 300 rules.
 
 Three logs of a million cycles each, 410 MB in all, took 3 seconds and 13 MB of memory.

@@ -2,9 +2,10 @@
 """Runs the built program beside three writers, each with its own buffering and rotation."""
 import os
 import signal
-import subprocess
 import threading
 import time
+
+from watching import read, wait_for_event, wait_for_verdict, watch
 
 CYCLES = 3000
 WRONG = {700: "A", 1500: "B", 1501: "B", 2600: "C"}
@@ -17,21 +18,6 @@ def line(name, cycle):
     boot = 2 if name == "C" and cycle > C_IS_DOWN[-1] else 1
     pitch = cycle / 100 + "ABC".index(name) / 1000 + (WRONG.get(cycle) == name)
     return f"@{cycle} boot={boot} pitch={pitch:.3f} mode=ASCENT\n"
-
-
-def wait_until(condition):
-    deadline = time.monotonic() + 30
-    while not condition():
-        assert time.monotonic() < deadline, f"timed out: {read('out/events.txt')}"
-        time.sleep(0.005)
-
-
-def read(path):
-    return open(path).read() if os.path.exists(path) else ""
-
-
-def wait_for_verdict(cycle):
-    wait_until(lambda: f"\n{cycle} " in read("out/verdicts.txt"))
 
 
 def write_log(name, block_size, rotate):
@@ -75,20 +61,15 @@ def true_verdict(cycle):
 
 
 def main():
-    options = "A.log B.log C.log --out out --tolerance pitch=0.002 --patience 1m".split()
-    watcher = subprocess.Popen([os.environ["PROGRAM"], *options], stdout=subprocess.DEVNULL)
-    try:
-        wait_until(lambda: "C's log can't be opened yet" in read("out/events.txt"))
+    arguments = "A.log B.log C.log --tolerance pitch=0.002 --patience 1m"
+    with watch(arguments, signal.SIGINT, exit_code=1):
+        wait_for_event("C's log can't be opened yet")
         styles = [("A", 7, rename), ("B", 4096, truncate), ("C", 1000, remove)]
         writers = [threading.Thread(target=write_log, args=style) for style in styles]
         for writer in writers:
             writer.start()
         for writer in writers:
             writer.join()
-        watcher.send_signal(signal.SIGINT)
-        assert watcher.wait(30) == 1
-    finally:
-        watcher.kill()
 
     verdicts = read("out/verdicts.txt").splitlines()
     assert verdicts == [true_verdict(cycle) for cycle in range(1, CYCLES + 1)]

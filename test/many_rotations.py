@@ -4,14 +4,10 @@ import contextlib
 import os
 import resource
 import signal
-import subprocess
-import time
+
+from watching import read, wait_for_verdict, wait_until, watch
 
 WIDE = "".join(f" ch{channel:03}=OK" for channel in range(500))
-
-
-def read(path):
-    return open(path).read() if os.path.exists(path) else ""
 
 
 def append(path, text):
@@ -21,13 +17,6 @@ def append(path, text):
 
 def record(cycle, is_wrong, more=""):
     return f"@{cycle} boot=1 v={cycle + is_wrong}{more}\n"
-
-
-def wait_until(condition):
-    deadline = time.monotonic() + 30
-    while not condition():
-        assert time.monotonic() < deadline, f"timed out: {read('out/events.txt')}"
-        time.sleep(0.001)
 
 
 def has_open(watcher, path):
@@ -46,27 +35,20 @@ def rotate(watcher, path):
 
 
 @contextlib.contextmanager
-def watching(folder, patience):
+def watch_empty_logs(folder, patience):
     """Watches three empty logs in a new folder, and expects the run to end as a disagreement."""
     os.mkdir(folder)
     os.chdir(folder)
     for path in "abc":
         append(path, "")
-    command = [os.environ["PROGRAM"], *"abc", "--out", "out", "--patience", patience]
-    watcher = subprocess.Popen(command, stdout=subprocess.DEVNULL)
-    try:
-        wait_until(lambda: os.path.exists("out/verdicts.txt"))
+    with watch(f"a b c --patience {patience}", signal.SIGTERM, exit_code=1) as watcher:
         yield watcher
-        watcher.send_signal(signal.SIGTERM)
-        assert watcher.wait(60) == 1, read("out/events.txt")
-    finally:
-        watcher.kill()
-        os.chdir("..")
+    os.chdir("..")
 
 
 def wide_logs_wait_for_a_slow_one():
     cycles = range(1000, 5000)
-    with watching("slow", patience="10m") as watcher:
+    with watch_empty_logs("slow", patience="10m") as watcher:
         for cycle in cycles:
             for path in "ac":
                 append(path, record(cycle, (path, cycle) == ("c", 4500), WIDE))
@@ -79,13 +61,13 @@ def wide_logs_wait_for_a_slow_one():
 
 
 def dead_computer_is_rotated():
-    with watching("dead", patience="200ms") as watcher:
+    with watch_empty_logs("dead", patience="200ms") as watcher:
         append("c", record(0, False))
         for cycle in range(1101):
             for path in "ab":
                 append(path, record(cycle, (path, cycle) == ("b", 1050)))
             rotate(watcher, "c")
-        wait_until(lambda: "\n1100 " in read("out/verdicts.txt"))
+        wait_for_verdict(1100)
         for path in "cab":
             append(path, record(1101, False) + record(1102, False))
     verdicts = read("dead/out/verdicts.txt").splitlines()

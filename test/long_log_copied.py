@@ -2,25 +2,15 @@
 """Runs the built program on a long, healthy bench, whose third log is copied and rotated."""
 import os
 import signal
-import subprocess
 import time
+
+from watching import wait_for_event, wait_for_verdict, watch
 
 LONG = 200_000
 
 
 def records(first, end):
     return "".join(f"@{cycle} x={cycle}\n" for cycle in range(first, end)).encode()
-
-
-def wait_for(name, text):
-    deadline = time.monotonic() + 30
-    while not (os.path.exists(name) and text in open(name).read()):
-        assert time.monotonic() < deadline, f"no {text!r}: {open('out/events.txt').read()}"
-        time.sleep(0.01)
-
-
-def wait_for_verdict(cycle):
-    wait_for("out/verdicts.txt", f"\n{cycle} ")
 
 
 def write_c():
@@ -30,7 +20,7 @@ def write_c():
 
     # It's copied over in place, in pieces that end partway through lines.
     log.truncate(0)
-    wait_for("out/events.txt", "C's log was cut back")
+    wait_for_event("C's log was cut back")
     copy = records(0, LONG + 100)
     for at in range(0, len(copy), 100_001):
         log.write(copy[at:at + 100_001])
@@ -51,14 +41,8 @@ def main():
     for name in ["a.log", "b.log"]:
         with open(name, "wb") as log:
             log.write(records(0, LONG + 300))
-    options = "a.log b.log c.log --out out --patience 1m".split()
-    watcher = subprocess.Popen([os.environ["PROGRAM"], *options], stdout=subprocess.DEVNULL)
-    try:
+    with watch("a.log b.log c.log --patience 1m", signal.SIGINT, exit_code=0):
         write_c()
-        watcher.send_signal(signal.SIGINT)
-        assert watcher.wait(30) == 0, open("out/events.txt").read()
-    finally:
-        watcher.kill()
 
 
 main()
