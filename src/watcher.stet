@@ -28,20 +28,36 @@ pub data SharedLog { first: Computer, second: Computer }
 // A signal came while the last of the logs was being read, so some cycles have no verdict.
 pub data Interrupted {}
 
-type Watcher {
-  followers: List<Follower>,
-  bench: Bench,
-  report: Report,
-  results: Results,
-  troubles: [io.Error?; 3] = [none, none, none],       // why each log couldn't be opened last time
-  read_failures: [io.Error?; 3] = [none, none, none],  // and why it couldn't be read
-}
+type Watcher { logs: List<WatchedLog>, bench: Bench, report: Report, results: Results }
   // The bench, the report and verdicts.txt have all reached the same cycle.
   claim identical(@results.lines, @report.lines) and @results.last_cycle() == @report.last
   claim if @report.last is some(cycle) { not events.is_after(cycle, @bench.last_judged()) }
 
   // No cycle before `--from` gets a verdict, or counts in the summary.
   claim every line in @report.lines { line.first >= @bench.from }
+
+type WatchedLog {
+  follower: Follower,
+  lookup: Lookup = :open,          // the watch's latest
+  read_failure: io.Error? = none,  // It's kept until a read works.
+}
+
+// What came of looking up a log's name.
+type Lookup =
+  | open                  // Each file that has been seen under the name was opened.
+  | awaited(io.Error)     // The log has yet to exist.
+  | unopenable(io.Error)  // The name leads to something that can't be opened.
+
+// A missing file is no failure, as it can't hold any records. The log may be yet to begin, or be
+// partway through a rotation.
+fn look_up(edit follower: Follower) -> Lookup {
+  follower.look() catch e {
+    if e.reason is not :missing { return :unopenable(e) }
+    if not follower.has_opened() { return :awaited(e) }
+  }
+
+  :open
+}
 
 // Follows the logs until a signal, unless the plan says `once`, and then judges what's left.
 pub fn run(plan: Plan, out: Path, signals: SignalQueue) -> Outcome {
@@ -55,7 +71,7 @@ pub fn run(plan: Plan, out: Path, signals: SignalQueue) -> Outcome {
   }
 
   var watcher = Watcher {
-    followers: open_logs(plan),
+    logs: open_logs(plan),
     bench: Bench.new(plan.standard, plan.timing, Clock.monotonic(), from: plan.from),
     report: Report.new(plan.context),
     results: Results.create(out),
@@ -69,34 +85,36 @@ pub fn run(plan: Plan, out: Path, signals: SignalQueue) -> Outcome {
   watcher.results.write(watcher.report.finish(watcher.bench.standard))
   watcher.results.finish()
   if not watcher.bench.have_all_logs_ended() { fail Interrupted {} }
-  check_all_read(watcher.read_failures)
+  check_all_read(watcher.logs)
   watcher.report.outcome()
 }
 
-fn check_all_read(read_failures: [io.Error?]) {
-  claim succeeds == read_failures.all(failure => failure is none)
+fn check_all_read(logs: [WatchedLog]) {
+  claim succeeds == logs.all(log => log.read_failure is none)
 
-  for failure in read_failures {
-    if failure is some(e) { fail e }
+  for log in logs {
+    if log.read_failure is some(e) { fail e }
   }
 }
 
-fn open_logs(plan: Plan) -> List<Follower> {
-  var followers = plan.logs.map(path => Follower.new(path))
-  for edit follower in followers {
-    follower.look() catch e {
-      if plan.once or e.reason is not :missing { fail e }
+fn open_logs(plan: Plan) -> List<WatchedLog> {
+  var logs = plan.logs.map(path => WatchedLog { follower: Follower.new(path) })
+  for edit log in logs {
+    match look_up(edit log.follower) {
+      :open => {}
+      :awaited(e) => if plan.once { fail e }
+      :unopenable(e) => fail e
     }
   }
 
-  check_distinct(followers)
-  followers
+  check_distinct(logs)
+  logs
 }
 
-fn check_distinct(followers: [Follower]) {
+fn check_distinct(logs: [WatchedLog]) {
   for second in Computer.all {
     for first in Computer.all[..Int(second)] {
-      if followers[Int(first)].shares_a_file_with(followers[Int(second)]) {
+      if logs[Int(first)].follower.shares_a_file_with(logs[Int(second)].follower) {
         fail SharedLog { first, second }
       }
     }
@@ -119,7 +137,7 @@ fn Watcher.watch(edit self, alarm: Alarm, signals: SignalQueue) {
 
     is_over = signals.next(wait: 0s) is not none or @results.has_lost_stdout()
     for computer in Computer.all { @look(computer) }
-    check_distinct(@followers)
+    check_distinct(@logs)
     if is_over { return }
     @take_turn(is_finishing: false)
     if not Computer.all.any(computer => @bench.wants_lines(computer)) { alarm.wait() }
@@ -130,19 +148,16 @@ fn Watcher.watch(edit self, alarm: Alarm, signals: SignalQueue) {
 fn Watcher.look(edit self, computer: Computer) {
   claim @has_unopened_file(computer) == any Follower.look failed e { e.reason is not :missing }
 
-  edit follower = @followers[Int(computer)]
-  var trouble: io.Error? = none
-  follower.look() catch e {
-    if e.reason is not :missing or not follower.has_opened() { trouble = e }
-  }
-
-  if replace(edit @troubles[Int(computer)], trouble) != trouble and trouble is some(e) {
+  edit log = @logs[Int(computer)]
+  lookup = look_up(edit log.follower)
+  is_news = replace(edit log.lookup, lookup) != lookup
+  if is_news and lookup is :awaited(e) | :unopenable(e) {
     @bench.notice(computer, :cannot_open("{e.reason}"))
   }
 }
 
 spec fn Watcher.has_unopened_file(self, computer: Computer) -> Bool {
-  @troubles[Int(computer)] is some(e) and e.reason is not :missing
+  @logs[Int(computer)].lookup is :unopenable(_)
 }
 
 // Reads a chunk of each log, and writes whatever that settles.
@@ -170,7 +185,7 @@ fn Watcher.take_turn(edit self, is_finishing: Bool) {
 
 fn Watcher.read(edit self, computer: Computer, is_finishing: Bool) {
   // A log is only said to be at its end just after a read of that log has found so, or has failed.
-  claim before Follower.read(log, _) { identical(log, (old self).followers[Int(computer)]) }
+  claim before Follower.read(log, _) { identical(log, (old self).logs[Int(computer)].follower) }
   claim before Bench.reach_end(_, ended) {
     ended == computer and (last Follower.read returned false or Follower.read failed)
   }
@@ -191,26 +206,37 @@ fn Watcher.read(edit self, computer: Computer, is_finishing: Bool) {
 
   // A failure doesn't end the turn, and is remembered until a read works.
   claim succeeds
-  claim (@read_failures[Int(computer)] is none)
+  claim (@logs[Int(computer)].read_failure is none)
     == (Follower.read never failed and Bench.abandon_log never called)
 
-  edit follower = @followers[Int(computer)]
-  was_readable = @read_failures[Int(computer)].take() is none
-  {
-    has_more = follower.read(piece => deliver(edit @bench, computer, piece))
-    if has_more { return }
-
-    // The rest of the log may be in a file that never opened.
-    if is_finishing and @troubles[Int(computer)] is some(e) and e.reason is not :missing { fail e }
-  } catch e {
-    if was_readable { @bench.notice(computer, :cannot_read("{e.reason}")) }
-    @read_failures[Int(computer)] = e
-    return if is_finishing { @bench.abandon_log(computer) } else { @bench.reach_end(computer) }
+  edit log = @logs[Int(computer)]
+  has_more = log.follower.read(piece => deliver(edit @bench, computer, piece)) catch e {
+    return @note_failed_read(computer, e, is_finishing)
   }
 
+  // The rest of the log may be in a file that never opened.
+  if is_finishing and not has_more and log.lookup is :unopenable(e) {
+    return @note_failed_read(computer, e, is_finishing)
+  }
+
+  log.read_failure = none
+  if has_more { return }
   if not is_finishing { return @bench.reach_end(computer) }
-  follower.drop_stump(piece => deliver(edit @bench, computer, piece))
+  log.follower.drop_stump(piece => deliver(edit @bench, computer, piece))
   @bench.end_log(computer)
+}
+
+// During a watch the log counts as one that isn't growing. At the end, it's given up.
+fn Watcher.note_failed_read(
+  edit self,
+  computer: Computer,
+  take failure: io.Error,
+  is_finishing: Bool,
+) {
+  edit log = @logs[Int(computer)]
+  if log.read_failure is none { @bench.notice(computer, :cannot_read("{failure.reason}")) }
+  log.read_failure = failure
+  if is_finishing { @bench.abandon_log(computer) } else { @bench.reach_end(computer) }
 }
 
 fn deliver(edit to: Bench, computer: Computer, piece: Piece) {

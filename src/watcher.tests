@@ -19,7 +19,7 @@ fn new_watcher(read_ahead: Size = bench.default_read_ahead, from: Cycle? = none)
   }
 
   Watcher {
-    followers: open_logs(plan),
+    logs: open_logs(plan),
     bench: Bench.new(standard, timing, Clock.monotonic(), read_ahead, from),
     report: Report.new(plan.context),
     results: Results.create("out"),
