@@ -1,10 +1,10 @@
 // Takes the three logs' lines as they come, and gives each cycle its verdict. It uses no files and
 // is told the time. Each turn is `begin_turn`, then what was read from the logs, then `advance`.
-part proofs/bench
+part bench/startup, proofs/bench
 
 import ./align { Aligner, Row }
 import ./computer { Computer }
-import ./counter { Counter, passes_on }
+import ./counter { Counter, Finding, passes_on }
 import ./events { Event, Notice, are_from, are_in_order, are_voted_on }
 import ./pulse { Pulse, Timing }
 import ./record { Cycle, Record }
@@ -37,16 +37,14 @@ pub type Bench {
   // A start-up that's over never comes back, even if the count restarts.
   claim every method except [lane] {
     every at, lane in old @lanes {
-      if lane.has_begun { @lanes[at].has_begun }
+      if lane.is_past_startup { @lanes[at].is_past_startup }
     }
   }
 
 // What's known about one computer.
 type Lane {
   pulse: Pulse,
-  // Whether its start-up is over. That still goes through `recent` and `counter`, or a line of it
-  // that's sent again would look like a restart, and a restarted count like the bench's.
-  has_begun: Bool,
+  is_past_startup: Bool,  // Ask `Bench.startup`, which also knows when that's in doubt.
   recent: Recent = Recent.new(),
   counter: Counter = Counter.new(),
   lined_up_early: Cycle? = none,  // the counter's held record, if the aligner already has it
@@ -58,9 +56,6 @@ type Lane {
   is_read_out: Bool = false,  // whether this turn reached the end of what can be read
   has_ended: Bool = false,
 }
-
-// Whether the computer is on its own count, and that has been reported.
-fn Lane.is_known_off_count(self) -> Bool { @has_begun and not @counter.is_in_step() }
 
 // A notice waits for the records that came before it in its log, so that it's reported in order.
 type WaitingNotice { after: Cycle?, notice: Notice }
@@ -74,9 +69,9 @@ pub fn Bench.new(
   from: Cycle? = none,
 ) -> Bench {
   claim result.from == (from else 0)
-  claim every lane in result.lanes { lane.has_begun == (from is none) }
+  claim every lane in result.lanes { lane.is_past_startup == (from is none) }
 
-  lane = Lane { pulse: Pulse.new(now), has_begun: from is none }
+  lane = Lane { pulse: Pulse.new(now), is_past_startup: from is none }
   Bench {
     standard,
     from: from else 0,
@@ -156,9 +151,11 @@ pub fn Bench.add_line(edit self, computer: Computer, line: [u8]) {
 
   // A start-up goes on at least until a record of `from` or later. No line before that is lined up
   // or reported, and none of its fields takes a rule.
-  spec is_skipped = (old self).is_starting_up(computer)
+  spec is_skipped = (old self).startup(computer) is :going_on
     and not (record.parse(line) returns some(entry) and entry.cycle >= old @from)
-  claim if is_skipped { @is_starting_up(computer) and @has_nothing_new(old self) }
+  claim if is_skipped {
+    @startup(computer) is :going_on and @has_nothing_new(old self)
+  }
 
   parsed = record.parse(line) catch damage { return @leave_out(computer, :unreadable(damage)) }
   latest = parsed else return
@@ -167,12 +164,15 @@ pub fn Bench.add_line(edit self, computer: Computer, line: [u8]) {
   lined_up = @lane(computer).lined_up_early.take()
   findings = @lane(computer).counter.add(latest)
   for finding in take findings {
-    invariant if is_skipped { @is_starting_up(computer) and @has_nothing_new(old self) }
+    invariant if is_skipped {
+      @startup(computer) is :going_on and @has_nothing_new(old self)
+    }
 
+    @end_startup_if_reached(computer, finding)
     match take finding {
       :in_step(entry) if entry.cycle < @from => @hear(computer, entry.cycle)
       :in_step(entry) => if entry.cycle != lined_up { @add_record(computer, entry) }
-      :noticed(notice) => @notice_count(computer, notice)
+      :noticed(notice) => if @startup(computer).reports_count { @notice(computer, notice) }
     }
   }
 
@@ -187,24 +187,7 @@ fn Bench.hear(edit self, computer: Computer, cycle: Cycle) {
 
 // Reports a line that never reaches the counter, unless it's part of the start-up.
 pub fn Bench.leave_out(edit self, computer: Computer, take notice: Notice) {
-  if not @is_starting_up(computer) { @notice(computer, notice) }
-}
-
-// The record that ends a start-up may still be held.
-fn Bench.is_starting_up(self, computer: Computer) -> Bool {
-  lane = @lane(computer)
-  not lane.has_begun and not (lane.counter.held is some(entry) and entry.cycle >= @from)
-}
-
-// Reports what the counter found, unless it's part of the start-up. It tells of a reboot before the
-// record that shows it, so the record that ends a start-up is no reboot.
-fn Bench.notice_count(edit self, computer: Computer, take notice: Notice) {
-  if notice is :out_of_step(cycle) and cycle >= @from and not @lane(computer).has_begun {
-    @lane(computer).has_begun = true
-    @notice(computer, :restarted_early)
-  }
-
-  if @lane(computer).has_begun { @notice(computer, notice) }
+  if @startup(computer).reports_lines { @notice(computer, notice) }
 }
 
 // The cycle of the log's latest record, if that's held or waiting.
@@ -222,13 +205,13 @@ fn Bench.line_up_held(edit self, computer: Computer) {
   entry = @lane(computer).counter.held else return
   if entry.cycle < @from { return }
   @lane(computer).lined_up_early = entry.cycle
+  @end_startup(computer)
   @add_record(computer, entry)
 }
 
 fn Bench.add_record(edit self, computer: Computer, take entry: Record) {
   proved require entry.cycle >= @from
 
-  @lane(computer).has_begun = true
   (cycle, bytes) = (entry.cycle, weight(entry))
   if @aligner.add(computer, entry) {
     @lane(computer).waiting_bytes += bytes
@@ -406,7 +389,7 @@ fn Bench.check_pulses(edit self) {
 
     // A computer that has been reported as on its own count isn't also called slow or silent. The
     // others still have to go on without it.
-    if @lane(computer).is_known_off_count() {
+    if @is_known_off_count(computer) {
       _ = @lane(computer).pulse.falls_silent(waited, @now, @timing)
       continue
     }
@@ -445,6 +428,7 @@ fn Bench.follow(edit self, computer: Computer, row: Row) -> Notice? {
   claim @keeps_its_place(old self)
 
   has_more = not @aligner.queue(computer).is_empty()
+  is_off_count = @is_known_off_count(computer)
   edit lane = @lane(computer)
   was_absent = replace(edit lane.is_absent, row.record(computer) is none)
   if row.record(computer) is some(entry) {
@@ -458,7 +442,7 @@ fn Bench.follow(edit self, computer: Computer, row: Row) -> Notice? {
   if was_absent { return none }
 
   // A jump back to the bench's count is believed if it's the log's last record.
-  is_on_count = not lane.is_known_off_count() or lane.counter.held is not none
+  is_on_count = not is_off_count or lane.counter.held is not none
   if lane.has_ended and not has_more and is_on_count { return :log_ended(row.cycle) }
   if lane.last_judged is none { :absent_at_start(row.cycle) } else { :dropped_out(row.cycle) }
 }
