@@ -3,6 +3,7 @@
 part bench/startup, proofs/bench
 
 import ./align { Aligner, Row }
+import ./attendance { Attendance }
 import ./computer { Computer }
 import ./counter { Counter, Finding, passes_on }
 import ./events { Event, Notice, are_from, are_in_order, are_voted_on }
@@ -51,8 +52,7 @@ type Lane {
   arrivals: Deque<MonotonicTime> = Deque(),  // when each of its waiting records was read
   notices: Deque<WaitingNotice> = Deque(),
   waiting_bytes: Int = 0,
-  last_judged: Cycle? = none,  // the latest cycle whose row had this computer's record
-  is_absent: Bool = false,
+  attendance: Attendance = Attendance.new(),
   is_read_out: Bool = false,  // whether this turn reached the end of what can be read
   has_ended: Bool = false,
 }
@@ -332,7 +332,7 @@ pub fn Bench.advance(edit self) -> List<Event> {
     proof notices_hold_no_records(earlier, found)
     row = @aligner.next_row(@excused()) else return found
     spec before_row = found
-    @follow_all(row, edit found)
+    @take_attendance(row, edit found)
     proof notices_hold_no_records(before_row, found)
     verdict = vote.judge(row, @standard)
     proof row_adds_its_records(found, row, verdict)
@@ -340,13 +340,33 @@ pub fn Bench.advance(edit self) -> List<Event> {
   }
 }
 
-fn Bench.follow_all(edit self, row: Row, edit found: List<Event>) {
+// Notes who is in this row, whose records are no longer waiting.
+fn Bench.take_attendance(edit self, row: Row, edit found: List<Event>) {
   claim @keeps_its_place(old self)
   claim only_adds_notices(old found, found)
 
   for computer in Computer.all {
-    if @follow(computer, row) is some(notice) { found.push(:noticed(computer, notice)) }
+    edit lane = @lane(computer)
+    change = if row.record(computer) is some(entry) {
+      lane.waiting_bytes -= weight(entry)
+      lane.arrivals.pop_front()
+      lane.attendance.mark_present(row.cycle)
+    } else {
+      has_log_ended = @has_ended_on_count(computer)
+      @lane(computer).attendance.mark_absent(row.cycle, has_log_ended)
+    }
+
+    if change is some(notice) { found.push(:noticed(computer, notice)) }
   }
+}
+
+// Whether a log has no more records, and stopped on the bench's count. A jump back to that count is
+// believed if it's the log's last record.
+fn Bench.has_ended_on_count(self, computer: Computer) -> Bool {
+  lane = @lane(computer)
+  lane.has_ended
+    and @aligner.queue(computer).is_empty()
+    and (not @is_known_off_count(computer) or lane.counter.held is not none)
 }
 
 // The logs that the next cycle doesn't have to wait for.
@@ -421,28 +441,4 @@ fn Bench.release_notices(edit self, edit found: List<Event>) {
 fn WaitingNotice.is_due(self, last: Cycle?) -> Bool {
   after = @after else return true
   last is some(cycle) and after <= cycle
-}
-
-// Notes whether the computer is in this row, and returns a notice if that's a change.
-fn Bench.follow(edit self, computer: Computer, row: Row) -> Notice? {
-  claim @keeps_its_place(old self)
-
-  has_more = not @aligner.queue(computer).is_empty()
-  is_off_count = @is_known_off_count(computer)
-  edit lane = @lane(computer)
-  was_absent = replace(edit lane.is_absent, row.record(computer) is none)
-  if row.record(computer) is some(entry) {
-    lane.waiting_bytes -= weight(entry)
-    lane.arrivals.pop_front()
-    before = replace(edit lane.last_judged, row.cycle)
-    if not was_absent { return none }
-    return :rejoined(row.cycle, row.cycle - (before else return :joined(row.cycle)) - 1)
-  }
-
-  if was_absent { return none }
-
-  // A jump back to the bench's count is believed if it's the log's last record.
-  is_on_count = not is_off_count or lane.counter.held is not none
-  if lane.has_ended and not has_more and is_on_count { return :log_ended(row.cycle) }
-  if lane.last_judged is none { :absent_at_start(row.cycle) } else { :dropped_out(row.cycle) }
 }
