@@ -1,6 +1,6 @@
 // Takes the three logs' lines as they come, and gives each cycle its verdict. It uses no files and
 // is told the time. Each turn is `begin_turn`, then what was read from the logs, then `advance`.
-part bench/startup, proofs/bench
+part bench/lines, bench/notices, bench/startup, bench/waiting, proofs/bench
 
 import ./align { Aligner, Row }
 import ./attendance { Attendance }
@@ -17,6 +17,8 @@ pub const default_read_ahead = 8 << 20
 
 // What each waiting record or notice counts for, on top of its line's bytes.
 const item_weight = 64
+
+fn weight(entry: Record) -> Int { item_weight + entry.line.size }
 
 pub type Bench {
   pub readonly standard: Standard,
@@ -57,9 +59,6 @@ type Lane {
   has_ended: Bool = false,
 }
 
-// A notice waits for the records that came before it in its log, so that it's reported in order.
-type WaitingNotice { after: Cycle?, notice: Notice }
-
 // With `from`, each log's start-up is skipped: all before its first record of that cycle or later.
 pub fn Bench.new(
   take standard: Standard,
@@ -99,141 +98,6 @@ pub fn Bench.wants_lines(self, computer: Computer) -> Bool {
 }
 
 fn Bench.is_full(self, computer: Computer) -> Bool { @lane(computer).waiting_bytes > @read_ahead }
-
-spec fn Bench.is_repeat(self, computer: Computer, entry: Record) -> Bool {
-  @lanes[Int(computer)].recent.is_repeat(entry)
-}
-
-spec fn Bench.is_unmoved(self, before: Bench) -> Bool {
-  identical(@aligner, before.aligner) and every at, lane in @lanes {
-    identical(lane.counter, before.lanes[at].counter)
-      and identical(lane.pulse, before.lanes[at].pulse)
-      and lane.lined_up_early == before.lanes[at].lined_up_early
-  }
-}
-
-spec fn Bench.has_nothing_new(self, before: Bench) -> Bool {
-  identical(@aligner, before.aligner)
-    and identical(@standard, before.standard)
-    and every at, lane in @lanes { identical(lane.notices, before.lanes[at].notices) }
-}
-
-pub fn Bench.add_line(edit self, computer: Computer, line: [u8]) {
-  // A line goes through its own computer's counter, and only what that passes on is lined up.
-  claim before Counter.add(counter, entry) {
-    identical(counter, (old self).lane(computer).counter)
-      and last record.parse(text) returned some(parsed)
-      and text == line
-      and identical(entry, parsed)
-  }
-
-  claim before Aligner.add(_, giver, entry) {
-    giver == computer and last Counter.add returned findings and passes_on(findings, entry)
-  }
-
-  // Every record that has a boot is remembered, whatever else becomes of it.
-  claim if record.parse(line) returns some(entry) and entry.boot is not none {
-    @is_repeat(computer, entry)
-  }
-
-  // A repeat isn't lined up, doesn't move the count, and is no sign of life.
-  claim if record.parse(line) returns some(entry) and (old self).is_repeat(computer, entry) {
-    @is_unmoved(old self)
-  }
-
-  // A log isn't quiet if it has just given a new record that's waiting to be compared.
-  claim if record.parse(line) returns some(entry)
-      and not (old self).is_repeat(computer, entry)
-      and @aligner.waiting(computer).last()?.cycle == entry.cycle
-      and @timing.patience > 0s {
-    not @lane(computer).pulse.is_quiet(@now, @timing)
-  }
-
-  // A start-up goes on at least until a record of `from` or later. No line before that is lined up
-  // or reported, and none of its fields takes a rule.
-  spec is_skipped = (old self).startup(computer) is :going_on
-    and not (record.parse(line) returns some(entry) and entry.cycle >= old @from)
-  claim if is_skipped {
-    @startup(computer) is :going_on and @has_nothing_new(old self)
-  }
-
-  parsed = record.parse(line) catch damage { return @leave_out(computer, :unreadable(damage)) }
-  latest = parsed else return
-  cycle = latest.cycle
-  if not @lane(computer).recent.add(latest) { return @leave_out(computer, :repeated(cycle)) }
-  lined_up = @lane(computer).lined_up_early.take()
-  findings = @lane(computer).counter.add(latest)
-  for finding in take findings {
-    invariant if is_skipped {
-      @startup(computer) is :going_on and @has_nothing_new(old self)
-    }
-
-    @end_startup_if_reached(computer, finding)
-    match take finding {
-      :in_step(entry) if entry.cycle < @from => @hear(computer, entry.cycle)
-      :in_step(entry) => if entry.cycle != lined_up { @add_record(computer, entry) }
-      :noticed(notice) => if @startup(computer).reports_count { @notice(computer, notice) }
-    }
-  }
-
-  if @newest(computer) == cycle { @hear(computer, cycle) }
-}
-
-// Only a record that's ahead of the verdicts is a sign of life. Otherwise a counter that's stuck,
-// or that started from 0 long after the others, would hold them up.
-fn Bench.hear(edit self, computer: Computer, cycle: Cycle) {
-  if not @aligner.has_passed(cycle) { @lane(computer).pulse.hear(@now) }
-}
-
-// Reports a line that never reaches the counter, unless it's part of the start-up.
-pub fn Bench.leave_out(edit self, computer: Computer, take notice: Notice) {
-  if @startup(computer).reports_lines { @notice(computer, notice) }
-}
-
-// The cycle of the log's latest record, if that's held or waiting.
-fn Bench.newest(self, computer: Computer) -> Cycle? {
-  @lane(computer).counter.held?.cycle else @aligner.queue(computer).last()?.cycle
-}
-
-// The record stays held, so that the log's next one can still show that its number was corrupt.
-fn Bench.line_up_held(edit self, computer: Computer) {
-  claim before Aligner.add(_, giver, entry) {
-    giver == computer and identical((old self).lane(computer).counter.held, some(entry))
-  }
-
-  if @lane(computer).lined_up_early is not none { return }
-  entry = @lane(computer).counter.held else return
-  if entry.cycle < @from { return }
-  @lane(computer).lined_up_early = entry.cycle
-  @end_startup(computer)
-  @add_record(computer, entry)
-}
-
-fn Bench.add_record(edit self, computer: Computer, take entry: Record) {
-  proved require entry.cycle >= @from
-
-  (cycle, bytes) = (entry.cycle, weight(entry))
-  if @aligner.add(computer, entry) {
-    @lane(computer).waiting_bytes += bytes
-    @lane(computer).arrivals.push_back(@now)
-    @standard.assign_rules(@aligner.queue(computer).last() else panic("it was just added"))
-  } else {
-    @notice(computer, :late(cycle))
-  }
-}
-
-fn weight(entry: Record) -> Int { item_weight + entry.line.size }
-
-pub fn Bench.notice(edit self, computer: Computer, take notice: Notice) {
-  after = @aligner.queue(computer).last()?.cycle
-  @lane(computer).notices.push_back(WaitingNotice { after, notice })
-  @lane(computer).waiting_bytes += item_weight
-}
-
-// Says that a copy of this log has got as far as this line, which was read before.
-pub fn Bench.hear_copy(edit self, computer: Computer, line_number: Int) {
-  @lane(computer).pulse.hear_copy(line_number, @now)
-}
 
 // Says that all of this log that can be read for now has been.
 pub fn Bench.reach_end(edit self, computer: Computer) {
@@ -367,78 +231,4 @@ fn Bench.has_ended_on_count(self, computer: Computer) -> Bool {
   lane.has_ended
     and @aligner.queue(computer).is_empty()
     and (not @is_known_off_count(computer) or lane.counter.held is not none)
-}
-
-// The logs that the next cycle doesn't have to wait for.
-fn Bench.excused(self) -> List<Computer> {
-  claim every computer: Computer {
-    if result.has(computer) { @has_stopped(computer) }
-  }
-
-  claim every computer: Computer {
-    if @lane(computer).has_ended { result.has(computer) }
-  }
-
-  Computer.all.filter(computer => @lane(computer).has_ended or @can_go_on_without(computer))
-}
-
-// Even a silent log gets its full time for each cycle, so that its first flush is compared when it
-// comes back, unless the others are backing up. And one log never goes on alone: it has nothing to
-// be compared with, and if its numbers were wrong it would make the other two late for good.
-fn Bench.can_go_on_without(self, computer: Computer) -> Bool {
-  waited = @waited_for(computer) else return false
-  @lane(computer).pulse.is_silent
-    and (waited >= @timing.patience or Computer.all.any(other => @is_full(other)))
-    and Computer.all.all(other => other == computer or not @aligner.queue(other).is_empty())
-}
-
-// How long the next cycle has waited for this log to be written to, if that's what it waits for.
-fn Bench.waited_for(self, computer: Computer) -> Duration? {
-  if not @lane(computer).is_read_out or not @aligner.queue(computer).is_empty() { return none }
-  cycle = try @aligner.next_cycle()
-  holders = Computer.all.filter(other => @aligner.queue(other).first()?.cycle == cycle)
-  holders.map(holder => @now - @lane(holder).arrivals[0]).max()
-}
-
-fn Bench.check_pulses(edit self) {
-  claim @keeps_its_place(old self)
-
-  for computer in Computer.all {
-    if not @lane(computer).is_read_out { continue }
-    waited = @waited_for(computer)
-
-    // A computer that has been reported as on its own count isn't also called slow or silent. The
-    // others still have to go on without it.
-    if @is_known_off_count(computer) {
-      _ = @lane(computer).pulse.falls_silent(waited, @now, @timing)
-      continue
-    }
-
-    change = @lane(computer).pulse.check(waited, @now, @timing) else continue
-    if change is :caught_up {
-      @notice(computer, :caught_up)
-    } else if waited is some(time) and @aligner.next_cycle() is some(cycle) {
-      @notice(computer, if change is :lags { :lags(cycle, time) } else { :silent(cycle, time) })
-    }
-  }
-}
-
-fn Bench.release_notices(edit self, edit found: List<Event>) {
-  claim @keeps_its_place(old self)
-  claim only_adds_notices(old found, found)
-
-  last = @aligner.last
-  for computer in Computer.all {
-    edit lane = @lane(computer)
-    while lane.notices.first() is some(first) and first.is_due(last) {
-      found.push(:noticed(computer, first.notice))
-      lane.notices.pop_front()
-      lane.waiting_bytes -= item_weight
-    }
-  }
-}
-
-fn WaitingNotice.is_due(self, last: Cycle?) -> Bool {
-  after = @after else return true
-  last is some(cycle) and after <= cycle
 }
