@@ -5,11 +5,11 @@
 import file_details
 import io
 import ./copies { Copies }
+import ./filler { byte_order_mark, has_more_than_filler, is_within_mark, last_record, mark_size }
 
 const chunk_size = 64 << 10
 const finished_tail = 4096  // how much of the tail comes before the unfinished line
 const zero_bytes = ascii_set("\0")
-const byte_order_mark = "\u{feff}"
 
 // A writer may be slow to flush to a new file, so one isn't given up until this many have followed.
 const idle_rotations = 32
@@ -78,7 +78,7 @@ fn Follower.close_idle_file(edit self) {
   if at < 1 { return }
 
   // One that can't be read may have records. `read` reports the failure when it gets there.
-  is_needed = has_more_than_comments(@files[at].file) catch _ { true }
+  is_needed = has_more_than_filler(@files[at].file) catch _ { true }
   if is_needed { return }
   closed = @files.remove(at)
   @files[at].rotations += closed.rotations
@@ -177,27 +177,10 @@ fn begin_alike(first: io.File, second: io.File, size: Int) -> Bool {
 // A rotation may create the new file, with a header, well before the writer leaves the old one.
 fn Follower.has_writer_moved_on(self) -> Bool {
   for newer in 1..@files.size {
-    if has_more_than_comments(@files[newer].file) { return true }
+    if has_more_than_filler(@files[newer].file) { return true }
   }
 
   false
-}
-
-// Blank lines don't count either, but an unfinished line does.
-fn has_more_than_comments(file: io.File) -> Bool {
-  var chunk = List.filled(chunk_size, u8(0)), at = 0, is_in_comment = false
-  loop {
-    size = file.read_at(at, edit chunk)
-    if at == 0 and is_within_mark(chunk[..size]) { return false }
-    start = if at == 0 { mark_size(chunk[..size]) } else { 0 }
-    for byte in chunk[start..size] {
-      if byte is '#' | '\n' { is_in_comment = byte == '#' }
-      if not is_in_comment and not byte.is_space() and byte != 0 { return true }
-    }
-
-    if size < chunk.size { return false }
-    at += size
-  }
 }
 
 fn Follower.take_lines(edit self, bytes: [u8], handle: fn(Piece)) {
@@ -233,33 +216,17 @@ fn Follower.take_lines(edit self, bytes: [u8], handle: fn(Piece)) {
   }
 
   finished = bytes[@tail.size - @unfinished..start]
-  if last_record(finished, @at - @unfinished) is some(record) { @latest_record = record }
+  if last_record(finished) is some((offset, record)) {
+    @latest_record = Landmark {
+      at: @at - @unfinished + offset,
+      bytes: record.first_items(chunk_size),
+    }
+  }
+
   @at += bytes.size - @tail.size
   @unfinished = bytes.size - start
   @tail = copy bytes.last_items(finished_tail + @unfinished)
 }
-
-// Takes whole lines, and where they begin in their file.
-fn last_record(lines: [u8], at: Int) -> Landmark? {
-  var end = lines.size
-  while end > 0 {
-    start = (lines[..end].find_last('\n') else -1) + 1
-    line = lines[start..end].cut('#').0
-    if line.find('@') is some(indent) {
-      return Landmark { at: at + start + indent, bytes: line[indent..].first_items(chunk_size) }
-    }
-
-    end = start - 1
-  }
-
-  none
-}
-
-fn mark_size(top: [u8]) -> Size {
-  if top.starts_with(byte_order_mark) { byte_order_mark.size } else { 0 }
-}
-
-fn is_within_mark(top: [u8]) -> Bool { byte_order_mark.bytes.starts_with(top) }
 
 // Nothing but zeros lies between `at` and the last newline before it, or else `first`.
 spec fn is_line_start(bytes: [u8], first: Int, at: Int) -> Bool {
