@@ -2,13 +2,14 @@
 //
 // A line is never pieced together across a rotation, since its halves could be from different
 // cycles, and would then look like a wrong value.
+part follow/same_log
+
 import file_details
 import io
 import ./copies { Copies }
 import ./filler { byte_order_mark, has_more_than_filler, is_within_mark, last_record, mark_size }
 
 const chunk_size = 64 << 10
-const finished_tail = 4096  // how much of the tail comes before the unfinished line
 const zero_bytes = ascii_set("\0")
 
 // A writer may be slow to flush to a new file, so one isn't given up until this many have followed.
@@ -37,11 +38,9 @@ pub type Follower {
   // still be read after it has been renamed or removed.
   files: Deque<LogFile> = Deque(),
   at: Int = 0,
-  // The last bytes before `at`. Each read takes them in again, to check that they're still there.
-  // The size wouldn't do, since a file can be emptied and grow back between two reads.
-  tail: List<u8> = [],
+  // These recognize the log, as follow/same_log.stet explains.
+  tail: List<u8> = [],  // the last bytes before `at`
   unfinished: Int = 0,  // how many of those are a line that has yet to end
-  // The tail may have nothing but padding, or fields that never change, so this is checked too.
   latest_record: Landmark? = none,
   copies: Copies = Copies.new(),
 }
@@ -54,8 +53,11 @@ type LogFile {
   rotations: Int = 1,  // how many there were since the file before it that's still open
 }
 
-// A record from its cycle number on, up to a chunk of it, and where that is in the file.
-type Landmark { at: Int, bytes: List<u8> }
+// What comes after the bytes of one read.
+type Next =
+  | more_bytes
+  | nothing_yet
+  | newer_file(is_copy: Bool)  // The writer has left this file, and all of it has been read.
 
 pub fn Follower.new(path: Path) -> Follower { Follower { path } }
 
@@ -113,65 +115,60 @@ pub fn Follower.read(edit self, handle: fn(Piece)) -> Bool {
 
   // This is asked before the read, so that the read sees the last of what went to the old file.
   is_superseded = @has_writer_moved_on()
-  var bytes = List.filled(@tail.size + max(chunk_size, @unfinished), u8(0))
-  size = @files[0].file.read_at(@at - @tail.size, edit bytes)
+  var buffer = List.filled(@tail.size + max(chunk_size, @unfinished), u8(0))
+  size = @files[0].file.read_at(@at - @tail.size, edit buffer)
 
-  // And this is asked after it, in case the file was refilled just before.
-  has_record = @still_has_latest_record()
-  if not has_record or not bytes[..size].starts_with(@tail) {
-    @set_stump_aside(handle)
-
-    // A logger may take back a line that a crash tore, and then the rest needn't be read again.
-    if has_record and not @tail.is_empty() and bytes[..size].starts_with(@tail) { return true }
-    @rewind()
-    handle(:truncated)
-    return true
+  // All that can fail is done before anything changes.
+  match @check_past(buffer[..size]) {
+    :intact => {
+      next = @find_next(size, buffer.size, is_superseded)
+      @take_lines(buffer[..size], handle)
+      return @go_on(next, handle)
+    }
+    :stump_taken_back => @set_stump_aside(handle)
+    :cut_back => {
+      @start_over(handle)
+      handle(:truncated)
+    }
   }
 
-  is_copied = is_superseded
-    and size < bytes.size
-    and begin_alike(@files[0].file, @files[1].file, @at - @tail.size + size)
-  @take_lines(bytes[..size], handle)
+  true
+}
+
+// A read from the start of the tail has just got `size` bytes, and had room for `room`.
+fn Follower.find_next(self, size: Size, room: Size, is_superseded: Bool) -> Next {
+  if size == room { return :more_bytes }
+  if not is_superseded { return :nothing_yet }
+  :newer_file(begin_alike(@files[0].file, @files[1].file, @at - @tail.size + size))
+}
+
+// Gets ready for the next read, and returns true if that may find more.
+fn Follower.go_on(edit self, next: Next, handle: fn(Piece)) -> Bool {
+  // This comes first, since lines of this file were passed over that were new after all.
   if @copies.is_other_log() {
     @rewind()
     return true
   }
 
-  if size == bytes.size { return true }
-  if not is_superseded { return false }
+  if next is :newer_file(is_copy) { @move_to_newer_file(is_copy, handle) }
+  next is not :nothing_yet
+}
 
+// The place is only kept in a copy of all that was read. A shorter copy is found from its top.
+fn Follower.move_to_newer_file(edit self, is_copy: Bool, handle: fn(Piece)) {
   _ = @files.pop_front()
   for _ in 0..@files[0].rotations { handle(:rotated) }
+  if not is_copy { @start_over(handle) }
+}
 
-  // The place is only kept in a copy of all that was read. A shorter copy is found from its top.
-  if not is_copied {
-    @set_stump_aside(handle)
-    @rewind()
-  }
-
-  true
+fn Follower.start_over(edit self, handle: fn(Piece)) {
+  @set_stump_aside(handle)
+  @rewind()
 }
 
 fn Follower.rewind(edit self) {
   (@at, @tail, @unfinished, @latest_record) = (0, [], 0, none)
   @copies.rewind()
-}
-
-// A record that's within the tail is checked along with that, and needs no read of its own.
-fn Follower.still_has_latest_record(self) -> Bool {
-  record = @latest_record else return true
-  record.at >= @at - @tail.size
-    or @files[0].file.read_exact(record.at, record.bytes.size) == record.bytes
-}
-
-// Whether both files have at least `size` bytes, and those are the same.
-fn begin_alike(first: io.File, second: io.File, size: Int) -> Bool {
-  for at in 0..size by chunk_size {
-    chunk = first.read_exact(at, min(chunk_size, size - at)) else return false
-    if second.read_exact(at, chunk.size) != chunk { return false }
-  }
-
-  true
 }
 
 // A rotation may create the new file, with a header, well before the writer leaves the old one.
