@@ -24,7 +24,9 @@ pub type Aligner {
   queues: [Deque<Record>; 3] = [Deque(), Deque(), Deque()],
   pub readonly last: Cycle? = none,
 }
-  claim every queue in @queues { is_rising(queue.items()) and is_after(queue.items(), @last) }
+  claim every queue in @queues {
+    is_rising(queue.items()) and are_all_after(queue.items(), @last)
+  }
 
 spec fn is_rising(records: [Record]) -> Bool {
   every i in 0..records.size {
@@ -32,7 +34,7 @@ spec fn is_rising(records: [Record]) -> Bool {
   }
 }
 
-spec fn is_after(records: [Record], last: Cycle?) -> Bool {
+spec fn are_all_after(records: [Record], last: Cycle?) -> Bool {
   every record in records {
     if last is some(cycle) { cycle < record.cycle }
   }
@@ -118,7 +120,7 @@ pub fn Aligner.next_row(edit self, excused: [Computer]) -> Row? {
 
 fn pop_if_at(edit queue: Deque<Record>, cycle: Cycle) -> Record? {
   proved require is_rising(queue.items()) and (queue.is_empty() or queue[0].cycle >= cycle)
-  claim is_rising(queue.items()) and is_after(queue.items(), cycle)
+  claim is_rising(queue.items()) and are_all_after(queue.items(), cycle)
   claim if result is some(record) {
     record.cycle == cycle and identical((old queue).items(), [record] + queue.items())
   } else {

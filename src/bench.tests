@@ -264,8 +264,8 @@ fn says_c_lags(story: [Text]) -> Bool {
   lags
 }
 
-// The rest of this file plays a whole bench, with logs that flush at any time, and compares each
-// verdict with one that's worked out from what the computers really did in that cycle.
+// This is a model of a whole bench. `play` feeds it in as logs that flush at any time, and
+// `true_verdict` works out each verdict from what the computers really did in that cycle.
 
 // The outputs are 0.1 apart, which is the tolerance.
 type Act = low | middle | high | down | torn | counts_alone

@@ -71,7 +71,8 @@ test "whichever lines are lost, only the bench's cycles are believed, and it rej
   rejoins_at = stopped_at + 9
   kept = believed([stopped_at] + own_count + [rejoins_at, rejoins_at + 1])
 
-  // A count that has lost as many lines as it fell can't be told from the bench's (see NOTES.md).
+  // A count that has lost as many lines as it fell can't be told from the bench's. That's among
+  // README.md's limits.
   if 8 - own_count.size < stopped_at { expect kept == [stopped_at, rejoins_at, rejoins_at + 1] }
   expect kept.last_items(2) == [rejoins_at, rejoins_at + 1]
 }

@@ -72,7 +72,7 @@ pub fn Criterion.accepts(self, first: Str, second: Str) -> Bool {
 fn covers_as_percent(percent: Tolerance, first: Str, second: Str) -> Bool {
   x = Number.read(first) else return false
   y = Number.read(second) else return false
-  x.is_near(y, percent.exact)
+  x.is_within_percent_of(y, percent.exact)
 }
 
 pub spec fn Criterion.true_gap(self, first: Str, second: Str) -> Int? {

@@ -126,7 +126,7 @@ pub spec fn is_within_percent(percent: Int, x: Int, y: Int) -> Bool {
 }
 
 // Returns true if the gap is at most this percentage of the larger magnitude.
-pub fn Number.is_near(self, other: Number, percent: Number) -> Bool {
+pub fn Number.is_within_percent_of(self, other: Number, percent: Number) -> Bool {
   claim result == is_within_percent(percent.value(), @value(), other.value())
 
   (x, y) = in_same_units(self, other)

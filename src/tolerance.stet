@@ -16,7 +16,7 @@ pub type Tolerance {
   grid: Scale,  // The quick comparison drops the digits below this place.
   rough: Rough,
 }
-  claim value_of(@text) == @exact.value() and is_near(@exact.value(), @rough, @grid)
+  claim value_of(@text) == @exact.value() and is_within_a_unit(@exact.value(), @rough, @grid)
 
 const max_rough = 1_000_000_000_000_000_000
 type Rough = Int where -max_rough < it < max_rough
@@ -61,7 +61,7 @@ fn Tolerance.covers_clearly(self, first: Str, second: Str) -> Bool? {
 // Drops a number's digits below the grid's place. Returns none if what's left is too large.
 fn read_roughly(text: Str, grid: Scale) -> Rough? {
   claim if result is some(units) {
-    value_of(text) is some(value) and is_near(value, units, grid)
+    value_of(text) is some(value) and is_within_a_unit(value, units, grid)
   }
 
   written = try decimal.split(text)

@@ -76,7 +76,7 @@ pub fn judge(row: Row, standard: Standard) -> Verdict {
 
   claim (result is :unchecked) == (row.absent().size >= 2)
 
-  tally(
+  verdict_of_pairs(
     compare(row, :a, :b, standard),
     compare(row, :a, :c, standard),
     compare(row, :b, :c, standard),
@@ -102,7 +102,7 @@ spec fn are_alike_on(name: Text, first: Record, second: Record, standard: Standa
 type Pair = same | differ | incomplete
 
 // With a tolerance, A can agree with B and B with C while A and C differ. Nobody is odd then.
-table tally(a_b: Pair, a_c: Pair, b_c: Pair) -> Verdict {
+table verdict_of_pairs(a_b: Pair, a_c: Pair, b_c: Pair) -> Verdict {
   :differ     | :differ     | :same       => :odd_one_out(:a)
   :differ     | :same       | :differ     => :odd_one_out(:b)
   :same       | :differ     | :differ     => :odd_one_out(:c)
@@ -122,8 +122,11 @@ fn compare(row: Row, x: Computer, y: Computer, standard: Standard) -> Pair {
 fn Standard.finds_alike(self, first: Record, second: Record) -> Bool {
   claim result == are_alike(first, second, self)
 
-  // It doesn't matter which computer gave which record, and no rule can part two that are the same.
+  // It doesn't matter which computer gave which record.
   claim result == are_alike(second, first, self)
+
+  // No rule can part two records that are the same. Both ways round mean the same, but `judge` puts
+  // the blamed record first, whichever it is, and its proof is slow if it has to turn a Map's `==`.
   claim if first.fields == second.fields or second.fields == first.fields { result }
 
   first.fields.all((name, _) => @accepts(name, first, second))

@@ -2,7 +2,7 @@
 part of tolerance
 
 // The value is less than one of the grid's units away from this many of them.
-spec fn is_near(value: Int, units: Int, grid: Int) -> Bool {
+spec fn is_within_a_unit(value: Int, units: Int, grid: Int) -> Bool {
   (units - 1) * unit(grid) < value < (units + 1) * unit(grid)
 }
 
