@@ -6,8 +6,10 @@ import io
 
 pub const byte_order_mark = "\u{feff}"
 
-const blanks = ascii_set_where(byte => byte.is_space() or byte == 0)
 const chunk_size = 64 << 10
+
+// A comment runs from the first of these on a line to that line's end.
+const comment_sign: u8 = '#'
 
 pub fn mark_size(top: [u8]) -> Size {
   if top.starts_with(byte_order_mark) { byte_order_mark.size } else { 0 }
@@ -16,19 +18,12 @@ pub fn mark_size(top: [u8]) -> Size {
 // Whether a file that begins so has nothing yet but a mark, or part of one.
 pub fn is_within_mark(top: [u8]) -> Bool { byte_order_mark.bytes.starts_with(top) }
 
-// A comment runs from a line's first `#` to its end. Returns what's before it, and whether there
-// is one.
-fn cut_comment(line: [u8]) -> ([u8], Bool) {
-  (text, comment) = line.cut('#')
-  (text, comment is not none)
-}
-
 // Takes whole lines. Returns the last record among them, from its `@` on, and where that begins.
 pub fn last_record(lines: [u8]) -> (Int, [u8])? {
   var end = lines.size
   while end > 0 {
     start = (lines[..end].find_last('\n') else -1) + 1
-    (line, _) = cut_comment(lines[start..end])
+    line = lines[start..end].cut(comment_sign).0
     if line.find('@') is some(indent) { return (start + indent, line[indent..]) }
     end = start - 1
   }
@@ -44,22 +39,12 @@ pub fn has_more_than_filler(file: io.File) -> Bool {
     chunk = buffer[..size]
     if at == 0 and is_within_mark(chunk) { return false }
     start = if at == 0 { mark_size(chunk) } else { 0 }
-    if has_text(chunk[start..], edit is_in_comment) { return true }
+    for byte in chunk[start..] {
+      if byte == comment_sign or byte == '\n' { is_in_comment = byte == comment_sign }
+      if not is_in_comment and not byte.is_space() and byte != 0 { return true }
+    }
+
     if size < buffer.size { return false }
     at += size
-  }
-}
-
-// A chunk may begin and end partway through a comment, so `is_in_comment` is carried to the next.
-fn has_text(chunk: [u8], edit is_in_comment: Bool) -> Bool {
-  var start = 0
-  loop {
-    if not is_in_comment { start = chunk.skip(start, blanks) }
-    (line, rest) = chunk[start..].cut('\n')
-    (text, has_comment) = cut_comment(line)
-    if not is_in_comment and not text.is_empty() { return true }
-    is_in_comment = rest is none and (is_in_comment or has_comment)
-    if rest is none { return false }
-    start += line.size + 1
   }
 }
