@@ -1,12 +1,19 @@
 # onevote
 
-Watches the logs of three redundant flight computers on a test bench. It lines their records up by
-control cycle, compares them field by field, and says which computer disagrees, lags or has
-restarted. It runs on Linux.
+onevote is for engineers who run three redundant flight computers on a test bench. It watches their
+logs, lines the records up by control cycle, and compares them field by field. It says which computer
+disagrees, lags or has restarted, and saves the cycles around each disagreement. It runs on Linux.
 
-Build it with `stet release -o out/onevote`, and try it on the sample logs:
+Its main rules are proved: a slow log is never accused, each cycle gets one verdict, and a computer is
+only blamed when the other two agree. Following files through their rotations, and the wording of
+the results, are only tested. The last section says just where the proofs stop.
+
+## Running it
+Build it with `stet release -o out/onevote`. Then compare the three sample logs, which are finished:
 
     out/onevote example/a.log example/b.log example/c.log --out tmp/results --tolerance pitch=0.005 --once
+
+It prints this, and exits with 1 because there was a disagreement:
 
     cycle 103: B is the odd one out (valve), see incident-00000103.txt
     C rebooted (boot 2)
@@ -21,21 +28,37 @@ Build it with `stet release -o out/onevote`, and try it on the sample logs:
     B: odd one out 1
     C: absent 3, reboots 1, count restarts 1, records off the bench's count 2
 
-Without `--once` it follows the logs as they grow, and as they're renamed, removed or emptied. It
-waits for one that doesn't exist yet, and keeps trying one that can't be read. Ctrl-C or SIGTERM
-makes it judge what's left and sum up. It's an error if a log's name then leads to something that
-can't be opened.
+B had a valve shut when the others had it open, and tmp/results/incident-00000103.txt shows the
+cycles around that. C rebooted and missed three cycles. Remove tmp/results before you run it again.
 
-| Option | |
+Without `--once` it watches the logs live, until Ctrl-C or SIGTERM makes it judge what's left and sum
+up. In this watch, most of C's log comes two seconds late:
+
+    mkdir -p tmp/live
+    cp example/a.log example/b.log tmp/live
+    head -n 4 example/c.log > tmp/live/c.log
+    out/onevote tmp/live/a.log tmp/live/b.log tmp/live/c.log --out tmp/live/results --tolerance pitch=0.005 &
+    sleep 2; tail -n +5 example/c.log >> tmp/live/c.log
+    sleep 1; kill $!; wait $!
+
+It first prints `C lags: cycle 103 has waited 1.0s for it`. Once C's lines come, it prints the same as
+above, with `lags 1` added to C's summary.
+
+A watch follows the logs as they grow, and as they're renamed, removed or emptied. It waits for one
+that doesn't exist yet, and keeps trying one that can't be read. It's an error if it ends while a log's
+name leads to something that can't be opened.
+
+| Option | What it does |
 |-|-|
-| `--out FOLDER` | where the results go. It has to be new or empty |
-| `--rules FILE` | how to compare the fields, as below |
-| `--tolerance FIELD=AMOUNT` | how far apart a measured field's values may be |
-| `--ignore FIELD` | a field that isn't compared, such as a timestamp |
-| `--from CYCLE` | where the test proper begins. Each log's start-up is skipped, as below |
-| `--context 5` | how many cycles to save on each side of a disagreement |
-| `--lag 1s` | report a log that keeps a cycle waiting this long |
-| `--patience 5s` | go on without a log that's silent this long. Set it above your slowest flush |
+| `--out FOLDER` | The results go here. The folder has to be new or empty. |
+| `--once` | It compares what the logs hold now, and exits. |
+| `--rules FILE` | The file says how to compare the fields, as below. |
+| `--tolerance FIELD=AMOUNT` | A measured field's values may be this far apart. |
+| `--ignore FIELD` | This field, such as a timestamp, isn't compared. |
+| `--from CYCLE` | The test proper begins here. Each log's start-up is skipped, as below. |
+| `--context 5` | This many cycles are saved on each side of a disagreement. |
+| `--lag 1s` | A log that keeps a cycle waiting this long is said to lag. |
+| `--patience 5s` | The others go on without a log that's silent this long. Set it above your slowest flush. |
 
 ## The logs
 A record is one line: `@`, the bench's cycle number, and fields with spaces between them.
@@ -45,6 +68,23 @@ A record is one line: `@`, the bench's cycle number, and fields with spaces betw
 Names and values can't hold a space, `=`, `@` or `#`. The field `boot` is optional and isn't
 compared, and a change in it is a reboot. Blank lines and lines that begin with `#` are skipped, and
 so is a byte-order mark at the start of a file.
+
+## Counts, restarts and rejoining
+The bench numbers its control cycles, and a healthy computer puts that number on each record. That
+numbering is **the bench's count**. A log's first record is taken to be on it.
+
+A computer that reboots may count from 0 for a while, and its "cycle 1" is then not the others'. So
+when a log's numbers fall, its count has restarted, and it's off the bench's count. Its records are
+**left out**, which means that they're reported and counted, but not compared.
+
+A computer **rejoins** when its records are compared again. After a restart, its numbers first have to
+jump to where the bench could be by then. In the sample, C logs `106, 0, 1, 110`, and rejoins at 110.
+
+A jump may also be a corrupt number, so a record that jumps ahead is **held** until its log's next
+record shows which it is. In `100, 150, 151`, the 150 is believed. In `100, 4197, 102`, the 4197 is left
+out. A held record that's the last in its log is believed.
+
+A record that comes after its cycle's verdict is **late**, and is left out too.
 
 ## Skipping the start-up
 With `--from 100`, a log's start-up is all that comes before its first record of cycle 100 or later.
@@ -100,32 +140,59 @@ It exits with 0 if all three agreed on every cycle, 1 if there was a disagreemen
 and 3 if nothing disagreed but some cycle lacked a record or some line was left out.
 
 ## Limits
-- **Lines that are sent again** are left out as repeats if they have `boot`, and match one of their
-  log's last 1,000 records letter for letter. Any other fall of a count is a restart.
-- **A log that's copied over or cut back** carries on from its first new line, if it comes back the
-  same from its top but for at most its last 1,000 lines. Otherwise it's read from the top, where
-  old lines look like a restart.
-- So a restart isn't seen if it writes the very same lines, with the same `boot` or as a new log.
-- **A log that's rewritten in place between two reads** is taken for a copy if its latest record (up
-  to 64 KB of it) and the last 4 KB that were read are as they were. A new file is checked in full.
-- Agreement is between whole records, even where that blames a computer that's alone on no field.
+### Lines
+- A last comment or blank line with no newline counts as an unfinished line, and gives exit code 3.
+- A torn line that looks whole is compared, and may get its computer blamed.
+- Lines that are sent again are left out as repeats if they have `boot`, and match one of their log's
+  last 1,000 records letter for letter. Any other fall of a count is a restart.
+- So lines that come out of order, or whole after they were torn, look like a restart. So does a count
+  that wraps. The computer may then be left out for the rest of the run.
+
+### Counts and restarts
 - The logs can't settle these, which may get a computer blamed or left out: a wrong count that never
-  falls; a restart hidden by lost or sparse lines; a corrupt number that's first, last, next to a
-  gap, just before a reboot or within a restarted count; and a torn line that looks whole.
-- **A reset of the whole bench during start-up loses the run.** The logs can't tell it from three
-  separate reboots, so all three are off the bench's count, and the exit code is 3.
+  falls; a restart that's hidden by lost or sparse lines; and a corrupt number that's first, last, next
+  to a gap, just before a reboot or within a restarted count.
+- A restart isn't seen if it writes the very same lines, with the same `boot` or as a new log.
+- A reset of the whole bench during start-up loses the run. The logs can't tell it from three separate
+  reboots, so all three are off the bench's count, and the exit code is 3.
 - The bench mustn't wait for a rebooting computer, and no count may tick faster than the bench's.
-- Preallocated logs need `--once`, and rotations that pass unseen show as absent cycles.
+- Each bench run needs its own watcher.
+
+### Files and rotations
+- Preallocated logs need `--once`. A live watch of them can pass without reading their later records.
+- A rotation that passes unseen shows as absent cycles.
+- A banner without `#` in a new file is taken to mean that the writer has left the old one, so a late
+  flush to the old one is lost.
 - A new file that still has only comments and blank lines after 32 more rotations is closed, and
   what's written to it later is missed. If that befalls the same last cycles of all three logs, the
-  run can pass without them. The last file that had records is kept, however old.
-- A record that comes after its cycle's verdict is counted as late, and is never compared.
-- A log is read at most 8 MB ahead of the slowest, and the rest waits on the disk.
+  run can pass without the missed records. The last file that had records is kept, however old.
+- A log that's copied over, replaced or cut back carries on from its first new line, if it comes back
+  the same from its top but for at most its last 1,000 lines. Otherwise it's read from the top, where
+  old lines look like a restart.
+- A log that's rewritten in place between two reads is taken for a copy if its latest record (up to
+  64 KB of it) and the last 4 KB that were read are as they were. A new file is checked in full.
+
+### Waiting
+- A computer that's on its own count when the watch starts can hold up the others, since it only
+  seems to be far behind.
+- A log is read at most 8 MB ahead of the slowest, and the rest waits on the disk. If the others are
+  over 8 MB ahead of a silent log, they go on at once, so its records can be late.
+- A pause of `--patience` just after a corrupt number can also make a log's records late, and can get
+  that number believed.
+- While one log is silent, a short stall in another may not be reported as a lag.
 - Output that nobody reads makes the watcher wait, and so does a read that hangs.
+
+### Verdicts and incidents
+- Agreement is between whole records, even where that blames a computer that's alone on no field.
+- An incident doesn't keep the lines that were left out, such as a crash's last message.
+
+### Time, memory and disk
 - Lines may be any length, so long ones take more memory. So does each field that has ever differed.
+- A huge log with no newlines slows a live watch, and so does a huge new file of nothing but comments.
+- Waiting for a log can take hundreds of MB of memory. It also keeps the other logs' deleted copies
+  open, so their space on the disk isn't freed.
 - Each new field name is tried against the rules in turn. With new names in every cycle, hundreds of
   patterns that begin with `*` can double the time of a run.
-- Each bench run needs its own watcher.
 
 ## What's proved, and what's tested
 The proofs hold for all records and any order of arrival. Each part says where they stop. They're
@@ -217,11 +284,16 @@ Everything else is only tested, such as the notices, the rest of the summary, si
 on memory. It isn't proved that the program finishes, or that it never panics. Overflow, some
 indexes, and that the clock never goes back are checked at run time, and a failed check stops the run.
 
-The tests compare whole benches with a model while logs flush at random times, rotate, copy and
-resend logs at random, fail reads, and cut the power as results are saved. test/three_live_writers.py runs the
-built program beside three real writers, and test/long_log_copied.py on a long log that's copied.
-test/many_rotations.py rotates logs that wait for a slow one, and a dead computer's 1,100 times.
-test/rules.py compares its summaries with a model in exact fractions, and times it with 300 rules.
+The tests compare whole benches with a model while logs flush at random times. They also rotate, copy
+and resend logs at random, fail reads, and cut the power as results are saved. Those in src/scenes run
+the whole program on a simulated machine, and these scripts run the built one:
+- test/run.sh tries finished logs, a full output, a hard link and a pipe.
+- test/three_live_writers.py runs it beside three real writers that buffer and rotate.
+- test/long_log_copied.py has a long log copied over and rotated.
+- test/many_rotations.py rotates logs that wait for a slow one, and a dead computer's 1,100 times.
+- test/rules.py compares its summaries with a model in exact fractions, and times it with 300 rules.
+
+To check all of this, run `stet prove --thorough` and then `stet test --thorough --scripts`.
 
 Three logs of a million cycles each, 410 MB in all, took 3 seconds and 13 MB of memory.
 
